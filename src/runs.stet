@@ -1,0 +1,58 @@
+// What came of running the solution, and the questions that can be asked of one input's runs.
+// Every limit and size is in bytes.
+
+// How the solution's process ended.
+pub type Exit = exited(Int) | killed(Int) | timed_out
+
+pub data Outcome { exit: Exit, is_answer_right: Bool }
+
+pub data Run { limit: Int, outcome: Outcome }
+
+pub fn Run.passed(self) -> Bool {
+  // A crash or a hang doesn't survive, whatever it printed, and nor does a wrong answer.
+  claim result == (@outcome.is_answer_right and @outcome.exit is :exited(0))
+
+  match @outcome.exit {
+    :exited(code) => code == 0 and @outcome.is_answer_right
+    :killed(_) | :timed_out => false
+  }
+}
+
+// The runs of one input, oldest first.
+pub data History { runs: List<Run> = [] }
+
+pub fn History.runs_at(self, limit: Int) -> Int { @runs.count(run => run.limit == limit) }
+
+pub fn History.passes_at(self, limit: Int) -> Int {
+  @runs.count(run => run.limit == limit and run.passed())
+}
+
+pub fn History.failures_at(self, limit: Int) -> Int {
+  @runs.count(run => run.limit == limit and not run.passed())
+}
+
+// Whether it has failed since it last ran with this much room.
+pub fn History.has_unchecked_failure(self, room: Int) -> Bool {
+  latest = @runs.find_last_where(run => run.limit == room or not run.passed()) else return false
+  not @runs[latest].passed()
+}
+
+// Returns 0 if it has never failed.
+pub fn History.highest_failure(self) -> Int {
+  var highest = 0
+  for run in @runs {
+    if not run.passed() { highest = max(highest, run.limit) }
+  }
+
+  highest
+}
+
+// Returns `room` if it hasn't passed with less.
+pub fn History.lowest_pass_above(self, floor: Int, room: Int) -> Int {
+  var lowest = room
+  for run in @runs {
+    if run.passed() and run.limit > floor { lowest = min(lowest, run.limit) }
+  }
+
+  lowest
+}

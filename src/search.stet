@@ -1,0 +1,96 @@
+// Decides which run to make next, and what the runs so far mean. It starts no process itself.
+// An input is known by its position in the list of histories.
+import ./runs { History, Outcome, Run }
+
+pub data Plan {
+  room: Int,     // the limit that counts as plenty
+  step: Int,     // every lower limit that's tried is a multiple of this
+  repeats: Int,  // how many runs that agree are convincing
+} where 0 < step <= room, repeats >= 2
+
+pub type Verdict =
+  | measured(Figure)
+  | broken(input: Int)  // It failed every time with plenty of room.
+  | flaky(input: Int)   // It both passed and failed with plenty of room.
+
+pub data Figure {
+  limit: Int,
+  hungriest: Int,
+  // The highest limit at which the hungriest input failed, or 0 if nothing ever failed.
+  failed_at: Int,
+}
+
+pub data Findings { verdict: Verdict, histories: List<History> }
+
+type Step = run(input: Int, limit: Int) | done(Verdict)
+
+// Calls `try_input` with an input and a limit, one run after another, until there's a verdict.
+pub fn measure<E>(
+  plan: Plan,
+  inputs: Size,
+  try_input: fn(Int, Int) -> Outcome fails E,
+) -> Findings {
+  require inputs > 0
+
+  var histories = List.filled(inputs, History {})
+  loop {
+    match next_step(plan, histories) {
+      :run(input, limit) => {
+        outcome = try_input(input, limit)
+        histories[input].runs.push(Run { limit, outcome })
+      }
+      :done(verdict) => return Findings { verdict, histories }
+    }
+  }
+}
+
+// Each stage returns none once it has nothing more to ask. They all start again from the histories
+// after every run, so a late surprise reopens whichever question it bears on.
+fn next_step(plan: Plan, histories: [History]) -> Step {
+  if judge_failure_with_room(plan, histories) is some(step) { return step }
+  if input_to_run_with_room(plan, histories) is some(input) { return :run(input, plan.room) }
+
+  hungriest = find_hungriest(histories)
+  history = histories[hungriest]
+  failed_at = history.highest_failure()
+  limit = history.lowest_pass_above(failed_at, plan.room)
+  if plan.halfway(failed_at, limit) is some(probe) { return :run(hungriest, probe) }
+  if input_to_confirm(plan, histories, limit) is some(input) { return :run(input, limit) }
+  if failed_at > 0 and history.runs_at(failed_at) < plan.repeats {
+    return :run(hungriest, failed_at)
+  }
+
+  :done(:measured(Figure { limit, hungriest, failed_at }))
+}
+
+// One failure with plenty of room ends the search. The runs after it only tell broken from flaky.
+fn judge_failure_with_room(plan: Plan, histories: [History]) -> Step? {
+  input = try histories.find_where(history => history.failures_at(plan.room) > 0)
+  history = histories[input]
+  if history.runs_at(plan.room) < plan.repeats { return :run(input, plan.room) }
+  :done(if history.passes_at(plan.room) == 0 { :broken(input) } else { :flaky(input) })
+}
+
+// Each input runs with plenty of room before the search begins, and again after each failure.
+fn input_to_run_with_room(plan: Plan, histories: [History]) -> Int? {
+  histories.find_where(history => history.has_unchecked_failure(plan.room))
+    else input_to_confirm(plan, histories, plan.room)
+}
+
+// Finds an input that hasn't passed often enough at this limit. Every input gets one run before any
+// gets the rest, so that one that always fails is found early.
+fn input_to_confirm(plan: Plan, histories: [History], limit: Int) -> Int? {
+  histories.find_where(history => history.passes_at(limit) == 0)
+    else histories.find_where(history => history.passes_at(limit) < plan.repeats)
+}
+
+// Only this input is bisected. If another fails at its limit, that one takes over from there.
+fn find_hungriest(histories: [History]) -> Int {
+  histories.find_max_by(history => history.highest_failure()) else panic("there is an input")
+}
+
+// Returns a limit to try between two others, unless they're within a step of each other.
+fn Plan.halfway(self, low: Int, high: Int) -> Int? {
+  if high - low <= @step { return none }
+  low + max((high - low) / @step / 2, 1) * @step
+}
