@@ -56,3 +56,20 @@ pub fn History.lowest_pass_above(self, floor: Int, room: Int) -> Int {
 
   lowest
 }
+
+// Returns the highest limit that's lower than any it passed with, or 0 if it has tried none.
+pub fn History.highest_failure_below_passes(self, room: Int) -> Int {
+  lowest_pass = @lowest_pass_above(0, room)
+  var highest = 0
+  for run in @runs {
+    if run.limit < lowest_pass { highest = max(highest, run.limit) }
+  }
+
+  highest
+}
+
+// Whether the limit alone doesn't explain its runs: it has failed with as much as it passed with.
+pub fn History.wavers(self) -> Bool {
+  highest = @highest_failure()
+  @runs.any(run => run.passed() and run.limit <= highest)
+}

@@ -2,6 +2,9 @@
 // An input is known by its position in the list of histories.
 import ./runs { History, Outcome, Run }
 
+// An input that wavers has to pass this many times as often, since luck may explain a few passes.
+const wavering_factor = 4
+
 pub data Plan {
   room: Int,     // the limit that counts as plenty
   step: Int,     // every lower limit that's tried is a multiple of this
@@ -12,12 +15,16 @@ pub type Verdict =
   | measured(Figure)
   | broken(input: Int)  // It failed every time with plenty of room.
   | flaky(input: Int)   // It both passed and failed with plenty of room.
+  // It failed now and then at a limit that's far above any where it fails repeatedly.
+  | erratic(input: Int, limit: Int)
 
 pub data Figure {
   limit: Int,
   hungriest: Int,
   // The highest limit at which the hungriest input failed, or 0 if nothing ever failed.
   failed_at: Int,
+  // It never passed at or below this. It's lower than `failed_at` if the boundary is fuzzy.
+  always_failed_at: Int,
 }
 
 pub data Findings { verdict: Verdict, histories: List<History> }
@@ -54,13 +61,23 @@ fn next_step(plan: Plan, histories: [History]) -> Step {
   history = histories[hungriest]
   failed_at = history.highest_failure()
   limit = history.lowest_pass_above(failed_at, plan.room)
-  if plan.halfway(failed_at, limit) is some(probe) { return :run(hungriest, probe) }
-  if input_to_confirm(plan, histories, limit) is some(input) { return :run(input, limit) }
-  if failed_at > 0 and history.runs_at(failed_at) < plan.repeats {
-    return :run(hungriest, failed_at)
+  if probe_upper_edge(plan, history, failed_at, limit) is some(probe) {
+    return :run(hungriest, probe)
   }
 
-  :done(:measured(Figure { limit, hungriest, failed_at }))
+  if input_to_confirm(plan, histories, limit) is some(input) { return :run(input, limit) }
+
+  always_failed_at = history.highest_failure_below_passes(plan.room)
+  if probe_lower_edge(plan, history, always_failed_at) is some(probe) {
+    return :run(hungriest, probe)
+  }
+
+  if not is_failure_repeatable(plan, history, failed_at) {
+    if history.runs_at(failed_at) < plan.runs_needed(history) { return :run(hungriest, failed_at) }
+    return :done(:erratic(hungriest, failed_at))
+  }
+
+  :done(:measured(Figure { limit, hungriest, failed_at, always_failed_at }))
 }
 
 // One failure with plenty of room ends the search. The runs after it only tell broken from flaky.
@@ -71,22 +88,53 @@ fn judge_failure_with_room(plan: Plan, histories: [History]) -> Step? {
   :done(if history.passes_at(plan.room) == 0 { :broken(input) } else { :flaky(input) })
 }
 
-// Each input runs with plenty of room before the search begins, and again after each failure.
+// Each input runs with plenty of room before the search begins, and again after each failure. Once
+// it wavers, an ordinary bug is a likelier cause, so each failure is weighed against several runs.
 fn input_to_run_with_room(plan: Plan, histories: [History]) -> Int? {
   histories.find_where(history => history.has_unchecked_failure(plan.room))
     else input_to_confirm(plan, histories, plan.room)
+    else histories.find_where(history => {
+      failures = history.runs.count(run => not run.passed())
+      history.wavers() and history.passes_at(plan.room) < wavering_factor * failures
+    })
 }
 
 // Finds an input that hasn't passed often enough at this limit. Every input gets one run before any
 // gets the rest, so that one that always fails is found early.
 fn input_to_confirm(plan: Plan, histories: [History], limit: Int) -> Int? {
   histories.find_where(history => history.passes_at(limit) == 0)
-    else histories.find_where(history => history.passes_at(limit) < plan.repeats)
+    else histories.find_where(history => history.passes_at(limit) < plan.runs_needed(history))
 }
 
 // Only this input is bisected. If another fails at its limit, that one takes over from there.
 fn find_hungriest(histories: [History]) -> Int {
   histories.find_max_by(history => history.highest_failure()) else panic("there is an input")
+}
+
+// Closes in on the lowest limit where it always passes. An input that wavers has to earn each upper
+// bound first, or lucky passes would lead the search into the fuzzy range.
+fn probe_upper_edge(plan: Plan, history: History, failed_at: Int, limit: Int) -> Int? {
+  if history.wavers() and history.passes_at(limit) < plan.runs_needed(history) { return limit }
+  plan.halfway(failed_at, limit)
+}
+
+// Closes in on the highest limit where it always fails.
+fn probe_lower_edge(plan: Plan, history: History, always_failed_at: Int) -> Int? {
+  if always_failed_at > 0 and history.runs_at(always_failed_at) < plan.repeats {
+    return always_failed_at
+  }
+
+  plan.halfway(always_failed_at, history.lowest_pass_above(0, plan.room))
+}
+
+// Starving happens again at about the same limit, and a rare bug that struck there doesn't.
+fn is_failure_repeatable(plan: Plan, history: History, failed_at: Int) -> Bool {
+  failed_at == 0
+    or history.runs.count(run => not run.passed() and run.limit >= failed_at / 2) >= plan.repeats
+}
+
+fn Plan.runs_needed(self, history: History) -> Int {
+  if history.wavers() { wavering_factor * @repeats } else { @repeats }
 }
 
 // Returns a limit to try between two others, unless they're within a step of each other.

@@ -1,3 +1,4 @@
+import random
 import ./runs { Exit }
 
 const mib = 1 << 20
@@ -27,6 +28,7 @@ test "finds the limit and the hungriest input" {
   findings = measure_needs(usual, [3 * mib, 20 * mib + 1, 7 * mib])
   expect findings.figure().limit == 20 * mib + usual.step
   expect findings.figure().hungriest == 1
+  expect findings.figure().always_failed_at == 20 * mib
   expect findings.histories[1].failures_at(20 * mib) == 5
   expect findings.run_count() < 100
 }
@@ -93,4 +95,69 @@ test "each failure is followed at once by the same input with plenty of room" {
   })
 
   expect owed is none
+}
+
+// Measures a solution that fails its second run at each limit from `low` up to `high`.
+fn measure_fuzzy(low: Int, high: Int) -> Findings {
+  var seen = Map<Int, Int>()
+  measure_fake(usual, 1, (_, limit) => {
+    seen.get_or_insert(limit, 0) += 1
+    limit >= high or (limit >= low and seen.get(limit) != 2)
+  })
+}
+
+test "a fuzzy boundary gives both of its edges, and the figure is the upper one" {
+  high = each(10 * mib + usual.step, 12 * mib, 19 * mib)
+  findings = measure_fuzzy(10 * mib, high)
+  expect findings.figure() == Figure {
+    limit: high,
+    hungriest: 0,
+    failed_at: high - usual.step,
+    always_failed_at: 10 * mib - usual.step,
+  }
+
+  expect findings.histories[0].passes_at(high) == 20
+}
+
+test "a single crash with far more than it needs isn't blamed on memory" {
+  var has_crashed = false
+  findings = measure_fake(usual, 1, (_, limit) => {
+    crashes = limit == 256 * mib and not has_crashed
+    if crashes { has_crashed = true }
+    limit >= 9 * mib and not crashes
+  })
+
+  expect findings.verdict == :erratic(0, 256 * mib)
+}
+
+test "a crash that has nothing to do with memory never inflates the figure" {
+  crash_rate = each(0.01, 0.03, 0.1, 0.3)
+  for seed in 0..200 {
+    var rng = random.new(u64(seed))
+    findings = measure_fake(usual, 1, (_, limit) => not rng.chance(crash_rate) and limit >= 9 * mib)
+
+    // A crash close to the boundary can't be told from a fuzzy one.
+    if findings.verdict is :measured(figure) { expect 9 * mib <= figure.limit <= 18 * mib }
+  }
+}
+
+test "a solution whose appetite varies widely gets a figure for its hungriest days" {
+  for seed in 0..50 {
+    var rng = random.new(u64(seed))
+    findings = measure_fake(usual, 1, (_, limit) => {
+      limit >= if rng.chance(0.5) { 50 * mib } else { 10 * mib }
+    })
+
+    expect findings.figure().limit == 50 * mib
+  }
+}
+
+test "the search ends whatever the solution does" (results: List<Bool>) {
+  var seen = 0
+  findings = measure_fake(usual, 2, (_, limit) => {
+    seen += 1
+    limit == usual.room or (results.size > 0 and results[seen % results.size])
+  })
+
+  expect findings.run_count() < 3000
 }
