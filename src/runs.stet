@@ -39,6 +39,9 @@ pub fn History.has_unchecked_failure(self, room: Int) -> Bool {
 
 // Returns 0 if it has never failed.
 pub fn History.highest_failure(self) -> Int {
+  claim result >= 0 and every run in @runs { run.passed() or run.limit <= result }
+  claim result == 0 or any run in @runs { run.limit == result and not run.passed() }
+
   var highest = 0
   for run in @runs {
     if not run.passed() { highest = max(highest, run.limit) }
@@ -49,6 +52,8 @@ pub fn History.highest_failure(self) -> Int {
 
 // Returns `room` if it hasn't passed with less.
 pub fn History.lowest_pass_above(self, floor: Int, room: Int) -> Int {
+  claim result == room or floor < result < room
+
   var lowest = room
   for run in @runs {
     if run.passed() and run.limit > floor { lowest = min(lowest, run.limit) }
@@ -59,6 +64,8 @@ pub fn History.lowest_pass_above(self, floor: Int, room: Int) -> Int {
 
 // Returns the highest limit that's lower than any it passed with, or 0 if it has tried none.
 pub fn History.highest_failure_below_passes(self, room: Int) -> Int {
+  claim result == 0 or 0 < result < room
+
   lowest_pass = @lowest_pass_above(0, room)
   var highest = 0
   for run in @runs {

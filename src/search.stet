@@ -31,6 +31,57 @@ pub data Findings { verdict: Verdict, histories: List<History> }
 
 type Step = run(input: Int, limit: Int) | done(Verdict)
 
+// What has to be true of the runs before a limit is given out.
+spec fn is_safe(limit: Int, plan: Plan, histories: [History]) -> Bool {
+  0 < limit <= plan.room and every history in histories {
+    history.runs.count(run => run.limit == limit and run.passed()) >= plan.repeats
+      and history.runs.count(run => run.limit == plan.room and run.passed()) >= plan.repeats
+      and every run in history.runs { run.passed() or run.limit < limit }
+  }
+}
+
+// The limit is no larger than it has to be.
+spec fn is_tight(figure: Figure, plan: Plan, histories: [History]) -> Bool {
+  0 <= figure.hungriest < histories.size
+    and figure.limit - plan.step <= figure.failed_at < figure.limit
+    and (figure.failed_at == 0 or any run in histories[figure.hungriest].runs {
+      run.limit == figure.failed_at and not run.passed()
+    })
+}
+
+// After each failure, the same input passed with plenty of room.
+spec fn is_checked(history: History, room: Int) -> Bool {
+  every i, run in history.runs {
+    run.passed() or any j in i + 1..history.runs.size {
+      history.runs[j].limit == room and history.runs[j].passed()
+    }
+  }
+}
+
+// A verdict needs its evidence, and so a figure can't be refused without cause either.
+spec fn is_fair(verdict: Verdict, plan: Plan, histories: [History]) -> Bool {
+  match verdict {
+    :measured(figure) => is_safe(figure.limit, plan, histories)
+      and is_tight(figure, plan, histories)
+      and every history in histories { is_checked(history, plan.room) }
+    :broken(input) => 0 <= input < histories.size
+      and histories[input].runs.count(run => run.limit == plan.room) >= plan.repeats
+      and every run in histories[input].runs { run.limit != plan.room or not run.passed() }
+    :flaky(input) => 0 <= input < histories.size
+      and histories[input].runs.any(run => run.limit == plan.room and run.passed())
+      and histories[input].runs.any(run => run.limit == plan.room and not run.passed())
+    :erratic(input, limit) => 0 <= input < histories.size
+      and histories[input].runs.any(run => run.limit == limit and not run.passed())
+      and histories[input].runs.any(run => run.limit <= limit and run.passed())
+  }
+}
+
+spec fn is_within_room(histories: [History], room: Int) -> Bool {
+  every history in histories {
+    every run in history.runs { 0 < run.limit <= room }
+  }
+}
+
 // Calls `try_input` with an input and a limit, one run after another, until there's a verdict.
 pub fn measure<E>(
   plan: Plan,
@@ -38,9 +89,21 @@ pub fn measure<E>(
   try_input: fn(Int, Int) -> Outcome fails E,
 ) -> Findings {
   require inputs > 0
+  claim if succeeds {
+    result.histories.size == inputs and is_fair(result.verdict, plan, result.histories)
+  }
+
+  // A solution that failed even once with plenty of room never gets a figure.
+  claim if succeeds and result.verdict is :measured(_) {
+    every history in result.histories {
+      every run in history.runs { run.limit < plan.room or run.passed() }
+    }
+  }
 
   var histories = List.filled(inputs, History {})
   loop {
+    invariant histories.size == inputs and is_within_room(histories, plan.room)
+
     match next_step(plan, histories) {
       :run(input, limit) => {
         outcome = try_input(input, limit)
@@ -54,6 +117,10 @@ pub fn measure<E>(
 // Each stage returns none once it has nothing more to ask. They all start again from the histories
 // after every run, so a late surprise reopens whichever question it bears on.
 fn next_step(plan: Plan, histories: [History]) -> Step {
+  proved require histories.size > 0 and is_within_room(histories, plan.room)
+  claim if result is :run(input, limit) { 0 <= input < histories.size and 0 < limit <= plan.room }
+  claim if result is :done(verdict) { is_fair(verdict, plan, histories) }
+
   if judge_failure_with_room(plan, histories) is some(step) { return step }
   if input_to_run_with_room(plan, histories) is some(input) { return :run(input, plan.room) }
 
@@ -108,6 +175,11 @@ fn input_to_confirm(plan: Plan, histories: [History], limit: Int) -> Int? {
 
 // Only this input is bisected. If another fails at its limit, that one takes over from there.
 fn find_hungriest(histories: [History]) -> Int {
+  claim 0 <= result < histories.size
+  claim every history in histories {
+    history.highest_failure() <= histories[result].highest_failure()
+  }
+
   histories.find_max_by(history => history.highest_failure()) else panic("there is an input")
 }
 
@@ -139,6 +211,8 @@ fn Plan.runs_needed(self, history: History) -> Int {
 
 // Returns a limit to try between two others, unless they're within a step of each other.
 fn Plan.halfway(self, low: Int, high: Int) -> Int? {
+  claim if result is some(limit) { low < limit < high } else { high - low <= @step }
+
   if high - low <= @step { return none }
   low + max((high - low) / @step / 2, 1) * @step
 }
