@@ -4,7 +4,12 @@
 // How the solution's process ended.
 pub type Exit = exited(Int) | killed(Int) | timed_out
 
-pub data Outcome { exit: Exit, is_answer_right: Bool }
+pub data Outcome {
+  exit: Exit,
+  is_answer_right: Bool,
+  time: Duration = 0s,
+  last_error: Text = "",  // the last line that it wrote to standard error
+}
 
 pub data Run { limit: Int, outcome: Outcome }
 

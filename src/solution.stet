@@ -1,0 +1,138 @@
+// Runs the solution once, in a fresh process under an address-space limit.
+import error
+import exec
+import net
+import system
+import tasks
+import ./answer { Answer }
+import ./runs { Exit, Outcome }
+import ./strays { Sweeper }
+
+const chunk_bytes = 64 << 10
+const kept_error_bytes = 4096
+
+pub type Solution { program: Text, command: Command, time_limit: Duration, sweeper: Sweeper }
+
+pub fn Solution.new(program: Str, arguments: [Text], time_limit: Duration) -> Solution {
+  Solution {
+    program,
+    command: exec.any_program(program, arguments),
+    time_limit,
+    sweeper: Sweeper(),
+  }
+}
+
+// Fails only if the run couldn't be made or cleaned up. A solution that fails is an outcome.
+pub fn Solution.run(self, input: Path, answer: Answer, limit: Int) -> Outcome {
+  child = @start(input, limit)
+  started = Clock.monotonic()
+  var output = Pipe.of(child, :output), checker = answer.checker()
+  var errors = Pipe.of(child, :error), error_tail = List<u8>()
+
+  // Each round reads only one chunk, so that endless output can't put off the time limit.
+  while not Exec.has_ended(child) and Clock.monotonic() - started < @time_limit {
+    wait_for_activity(child, [output, errors], 10ms)
+    checker.add(output.read())
+    keep_tail(edit error_tail, errors.read())
+  }
+
+  time = Clock.monotonic() - started
+  exit = finish(child)
+  @sweeper.sweep()
+
+  // Nothing is left that could write, so these end.
+  output.drain(chunk => checker.add(chunk))
+  errors.drain(chunk => keep_tail(edit error_tail, chunk))
+  Outcome { exit, is_answer_right: checker.is_right(), time, last_error: last_line(error_tail) }
+}
+
+fn Solution.start(self, input: Path, limit: Int) -> exec.Child {
+  options = exec.Start {
+    input: :file(input, :read),
+    output: :pipe,
+    error: :pipe,
+    group: :tree(0s),
+    inherits: false,  // It can't become another user, whose processes couldn't be killed.
+    limits: [
+      // The hard limit too, or the solution could raise it.
+      exec.ResourceLimit { resource: :memory, soft: limit, hard: limit },
+      // It's going to crash many times.
+      exec.ResourceLimit { resource: :core, soft: 0, hard: 0 },
+    ],
+  }
+
+  match exec.start(@command, options) {
+    :started(child) => child
+    :not_runnable => fail error.other("can't run {@program}: it isn't a program, or has no #! line")
+    :failed(cause) => fail error.other("can't run {@program}: {cause}")
+  }
+}
+
+// Kills the child if it's still running, along with its descendants.
+fn finish(child: exec.Child) -> Exit {
+  is_in_time = Exec.has_ended(child)
+
+  // Leftovers are expected here. Asking about them stops the runtime from printing a warning.
+  if is_in_time { _ = Exec.killed_leftovers(child) }
+
+  match exec.stop(child, :kill, 0s) {
+    :exited(code) if is_in_time => :exited(code)
+    :killed(signal) if is_in_time => :killed(signal)
+    :exited(_) | :killed(_) => :timed_out
+    // The next run mustn't begin beside this one, so keep waiting.
+    :timed_out => match tasks.limit_waits(30s, () => exec.wait_for_end(child)) {
+      :exited(_) | :killed(_) => :timed_out
+      :timed_out | :gone => fail error.other("the solution can't be killed")
+    }
+    :gone => panic("nothing else waits for the child")
+  }
+}
+
+fn wait_for_activity(child: exec.Child, pipes: [Pipe], longest: Duration) {
+  var targets: List<exec.Awaited> = [:child(child.id())]
+  for pipe in pipes {
+    if pipe.is_open { targets.push(:readable(pipe.conn)) }
+  }
+
+  if tasks.limit_waits(longest, () => Exec.wait_for_any(targets)) is :unknown {
+    _ = tasks.sleep(longest)
+  }
+}
+
+type Pipe { conn: net.ConnId, is_open: Bool = true }
+
+fn Pipe.of(child: exec.Child, stream: exec.Stream) -> Pipe {
+  Pipe { conn: Exec.stream(child, stream) else panic("the stream is a pipe") }
+}
+
+// Returns what has arrived, which may be nothing. It never waits.
+fn Pipe.read(edit self) -> List<u8> {
+  var chunk = List<u8>()
+  if not @is_open { return chunk }
+  chunk.reserve(chunk_bytes)
+  match Net.read_some(@conn, edit chunk, chunk_bytes) {
+    :ok(_) => {}
+    :closed => @is_open = false
+    :broken => fail error.other("can't read the solution's output")
+  }
+
+  chunk
+}
+
+fn Pipe.drain(edit self, handle: fn([u8])) {
+  loop {
+    chunk = @read()
+    if chunk.is_empty() { return }
+    handle(chunk)
+  }
+}
+
+fn keep_tail(edit tail: List<u8>, chunk: [u8]) {
+  tail.extend(chunk)
+  if tail.size > kept_error_bytes { tail.remove_range(0, tail.size - kept_error_bytes) }
+}
+
+fn last_line(bytes: [u8]) -> Text {
+  (before, after) = bytes.trim().cut_last('\n')
+  (after else before).trim().utf8_lossy()
+}

@@ -1,0 +1,49 @@
+// Kills whatever a run has left behind.
+//
+// A solution runs under a tracker process, which normally kills its descendants. But a solution can
+// kill the tracker. Its descendants then become this program's children, and are found here.
+import error
+import exec
+import tasks
+
+// A process that has been killed can take a while to give back a lot of memory.
+const time_to_die = 30s
+
+pub type Sweeper {
+  // The children that this program was started with, such as the `tee` of `> >(tee log)`.
+  bystanders: List<Int>,
+}
+
+pub fn Sweeper.new() -> Sweeper {
+  if Exec.adopt_orphans() is :failed(cause) {
+    fail error.other("can't keep track of the solution's processes: {cause}")
+  }
+
+  Sweeper { bystanders: list_children() }
+}
+
+// Returns once nothing is left, and fails if something won't die.
+pub fn Sweeper.sweep(self) {
+  deadline = Clock.monotonic() + time_to_die
+  loop {
+    // Each one that dies may hand over children of its own, so look again after every round.
+    strays = list_children().filter(pid => not @bystanders.has(pid))
+    if strays.is_empty() { return }
+    if Clock.monotonic() > deadline {
+      fail error.other("the solution left a process that can't be killed: {strays[0]}")
+    }
+
+    for pid in strays {
+      if Exec.take_adopted(pid) is :ok(stray) { _ = exec.stop(stray, :kill, 0s) }
+    }
+
+    _ = tasks.sleep(1ms)
+  }
+}
+
+// The running ones are listed first, so that one that exits meanwhile isn't missed.
+fn list_children() -> List<Int> {
+  :ok(running) = Exec.adopted() else fail error.other("can't list the running processes")
+  :ok(exited) = Exec.unreaped() else fail error.other("can't list the exited processes")
+  running + exited
+}
