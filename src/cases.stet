@@ -1,0 +1,37 @@
+// Finds the teacher's inputs and answers: NAME.in and NAME.out, side by side in one folder.
+import error
+import io
+import ./answer { Answer }
+
+pub data Case { name: Text, input: Path, answer: Answer }
+
+// Returns at least one case, in order of their names.
+pub fn load(folder: Path) -> List<Case> {
+  var cases = List<Case>()
+  for name in io.list_names(folder) {
+    stem = name.strip_suffix(".in") else continue
+    input = file_in(folder, name)
+
+    // Every run opens it afresh, so a pipe won't do.
+    if io.stat(input)?.kind != :file { fail error.other("{name} isn't a regular file") }
+    _ = io.open(input)
+
+    expected = io.read(file_in(folder, "{stem}.out")) catch io.Error { reason: :missing, .. } {
+      fail error.other("{name} has no answer: expected {stem}.out beside it")
+    }
+
+    cases.push(Case { name, input, answer: Answer(expected) })
+  }
+
+  if cases.is_empty() {
+    fail error.other("{folder} has no inputs: expected NAME.in and NAME.out")
+  }
+
+  cases
+}
+
+// The folder is the teacher's own, and may link to large inputs that are kept elsewhere.
+fn file_in(folder: Path, name: Str) -> Path {
+  path: Path = "{folder}/{name}"
+  path.any_links()
+}

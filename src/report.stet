@@ -1,0 +1,133 @@
+// Words the findings for the teacher.
+import printf
+import unicode
+import unix
+import ./runs { History, Outcome }
+import ./search { Figure, Findings, Plan }
+import ./sizes { format_limit, format_rounded }
+
+// `names` has the name of each input.
+pub fn render(findings: Findings, plan: Plan, names: [Text]) -> Text {
+  histories = findings.histories
+  room = format_limit(plan.room)
+  lines: List<Text> = match findings.verdict {
+    :measured(figure) => return render_figure(figure, plan, histories, names)
+    :broken(input) => [
+      "Broken: {names[input]} fails with plenty of room, so there's no memory figure.",
+      "At {room} it {describe_failures(histories[input], plan.room)}.",
+      "If it may really need more than {room} of address space, raise --room.",
+    ]
+    :flaky(input) => [
+      "Flaky: {names[input]} sometimes fails with plenty of room, so there's no memory figure.",
+      "At {room} it {describe_failures(histories[input], plan.room)}.",
+    ]
+    :erratic(input, limit) => [
+      "Flaky: {names[input]} sometimes fails with room to spare, so there's no memory figure.",
+      "At {format_limit(limit)} it {describe_failures(histories[input], limit)}.",
+      "It doesn't fail repeatedly even with half of that, so memory is an unlikely cause.",
+    ]
+  }
+
+  join_lines(lines)
+}
+
+fn render_figure(figure: Figure, plan: Plan, histories: [History], names: [Text]) -> Text {
+  limit = figure.limit
+  var lines: List<Text> = ["Smallest limit:   {format_rounded(limit)} (ulimit -v {limit >> 10})"]
+  lines.push(
+    if figure.failed_at == 0 {
+      "Hungriest input:  not known, since none failed. Try a smaller --step."
+    } else {
+      "Hungriest input:  {names[figure.hungriest]}"
+    }
+  )
+
+  if figure.failed_at > 0 {
+    lines.append(describe_boundary(figure, plan, histories[figure.hungriest]))
+  }
+
+  if limit > plan.room / 2 {
+    lines.append(["", "The roomy runs had less than twice this limit. Raise --room to be sure."])
+  }
+
+  "{join_lines(lines)}\n{input_table(limit, plan, histories, names)}"
+}
+
+fn describe_boundary(figure: Figure, plan: Plan, history: History) -> List<Text> {
+  is_fuzzy = figure.always_failed_at < figure.failed_at
+  var lines: List<Text> = [
+    if is_fuzzy {
+      width = format_limit(figure.failed_at - figure.always_failed_at)
+      "Boundary:         fuzzy. For {width} below the limit it may pass or fail, so leave a margin."
+    } else {
+      "Boundary:         sharp"
+    },
+  ]
+
+  var limits: List<Int> = [plan.room, figure.limit, figure.failed_at, figure.always_failed_at]
+  limits.dedup()
+  for limit in limits {
+    if limit > 0 {
+      lines.push("  at {format_limit(limit)} it {describe_runs(history, limit)}")
+    }
+  }
+
+  lines
+}
+
+fn input_table(limit: Int, plan: Plan, histories: [History], names: [Text]) -> Text {
+  var rows: List<List<Text>> = [["input", "passes", "slowest", "with room"]]
+  for input, history in histories {
+    rows.push([
+      names[input],
+      "{history.passes_at(limit)}",
+      format_time(slowest_at(history, limit)),
+      format_time(slowest_at(history, plan.room)),
+    ])
+  }
+
+  "At the limit:\n{unicode.format_table(rows, [:left, :right, :right, :right])}"
+}
+
+fn slowest_at(history: History, limit: Int) -> Duration {
+  times = history.runs.filter(run => run.limit == limit).map(run => run.outcome.time)
+  times.max() else panic("every input ran at the limit, and with room")
+}
+
+fn format_time(time: Duration) -> Text { "{time.float_seconds().to_fixed(3)}s" }
+
+fn describe_runs(history: History, limit: Int) -> Text {
+  if history.failures_at(limit) > 0 { return describe_failures(history, limit) }
+  "passed {history.passes_at(limit)} of {history.runs_at(limit)} runs"
+}
+
+fn describe_failures(history: History, limit: Int) -> Text {
+  latest = history.runs.last_where(run => run.limit == limit and not run.passed())
+    else panic("it failed at this limit")
+  count = "{history.failures_at(limit)} of {history.runs_at(limit)} runs"
+  "failed {count}: {describe_outcome(latest.outcome)}"
+}
+
+fn describe_outcome(outcome: Outcome) -> Text {
+  ending: Text = match outcome.exit {
+    :exited(0) if outcome.is_answer_right => return "passed"
+    :exited(0) => "wrong answer"
+    :exited(code) => "exit code {code}"
+    :killed(signal) => "killed by {signal_name(signal)}"
+    :timed_out => "ran out of time"
+  }
+
+  if outcome.last_error.is_empty() { return ending }
+  shown = outcome.last_error.first_bytes(120)
+  "{ending} (\"{shown}{if shown.size < outcome.last_error.size { "..." } else { "" }}\")"
+}
+
+fn signal_name(number: Int) -> Text {
+  signal = unix.SignalKind.of_number(number) else return "signal {number}"
+  "SIG{signal.name.upper_ascii()}"
+}
+
+// What a solution wrote mustn't be able to control the terminal.
+fn join_lines(lines: [Text]) -> Text {
+  lines.map(line => "{printf.replace_control_chars(line)}\n").join("")
+}

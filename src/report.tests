@@ -1,0 +1,86 @@
+import ./runs { Exit }
+
+const mib = 1 << 20
+const plan = Plan { room: 4096 * mib, step: 64 << 10, repeats: 5 }
+const passing = Outcome { exit: :exited(0), is_answer_right: true, time: 250ms }
+const aborting = Outcome { exit: :killed(6), is_answer_right: false, last_error: "bad_alloc" }
+
+// Reports on a solution that always passes small.in, and does as `big` says with big.in.
+fn report_on(big: fn(Int) -> Outcome) -> Text {
+  findings = search.measure(plan, 2, (input, limit) => {
+    if input == 1 { big(limit) } else if limit >= mib { passing } else { aborting }
+  })
+
+  render(findings, plan, ["small.in", "big.in"])
+}
+
+test "a sharp boundary" {
+  expect report_on(limit => if limit >= 20 * mib { passing } else { aborting }) == """
+    Smallest limit:   20.0 MiB (ulimit -v 20480)
+    Hungriest input:  big.in
+    Boundary:         sharp
+      at 4 GiB it passed 13 of 13 runs
+      at 20 MiB it passed 5 of 5 runs
+      at 20416 KiB it failed 5 of 5 runs: killed by SIGABRT ("bad_alloc")
+
+    At the limit:
+    input     passes  slowest  with room
+    small.in       5   0.250s     0.250s
+    big.in         5   0.250s     0.250s
+
+    """
+}
+
+test "a fuzzy boundary" {
+  var seen = Map<Int, Int>()
+  report = report_on(limit => {
+    seen.increment(limit)
+    if limit >= 21 * mib or (limit >= 20 * mib and seen.get(limit) != 2) {
+      passing
+    } else {
+      aborting
+    }
+  })
+
+  expect report.contains("fuzzy. For 1 MiB below the limit it may pass or fail")
+  expect report.contains("at 21 MiB it passed 20 of 20 runs\n  at 21440 KiB it failed 1 of 2 runs")
+  expect report.contains("at 20416 KiB it failed 5 of 5 runs")
+}
+
+test "a broken solution's report says how it failed, and has no figure" {
+  (exit, words) = each(
+    (Exit.exited(0), "wrong answer"),
+    (Exit.exited(3), "exit code 3"),
+    (Exit.killed(11), "killed by SIGSEGV"),
+    (Exit.timed_out, "ran out of time"),
+  )
+  expect report_on(_ => Outcome { exit, is_answer_right: false }) == """
+    Broken: big.in fails with plenty of room, so there's no memory figure.
+    At 4 GiB it failed 5 of 5 runs: {words}.
+    If it may really need more than 4 GiB of address space, raise --room.
+
+    """
+}
+
+test "nor has a flaky one's" {
+  unlucky = each(4096 * mib, 1024 * mib)
+  var has_failed = false
+  report = report_on(limit => {
+    if unlucky / 2 < limit <= unlucky and not has_failed {
+      has_failed = true
+      return aborting
+    }
+
+    if limit >= 20 * mib { passing } else { aborting }
+  })
+
+  expect report.starts_with("Flaky: big.in sometimes fails") and not report.contains("ulimit")
+}
+
+test "a limit that's close to the room comes with a warning" {
+  expect report_on(limit => if limit >= 3000 * mib { passing } else { aborting }).contains("--room")
+}
+
+test "a solution's errors can't control the terminal" {
+  expect not report_on(_ => Outcome { ..aborting, last_error: "\u{1b}[2J" }).contains("\u{1b}")
+}

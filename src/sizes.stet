@@ -1,0 +1,38 @@
+// Amounts of memory, as the teacher types and reads them.
+import printf
+import settings
+
+// The kernel counts address space in pages, and this is the smallest.
+const page_bytes = 4096
+
+// A size on the command line, such as 64K or 1.5G.
+pub data Limit { bytes: Int } where bytes > 0
+
+pub Limit is Shown, FromText {
+  misfit = "must be a multiple of 4K, such as 64K or 2G"
+
+  fn text(self) -> Text { format_limit(@bytes) }
+
+  fn read(text: Str) -> Limit? {
+    bytes = try settings.SizeBase.binary.parse_size(text)
+    if bytes > 0 and bytes % page_bytes == 0 { Limit { bytes } } else { none }
+  }
+}
+
+// A limit is never rounded, since a little less may fail.
+pub fn format_limit(bytes: Int) -> Text {
+  if bytes % (1 << 30) == 0 { return "{bytes >> 30} GiB" }
+  if bytes % (1 << 20) == 0 { return "{bytes >> 20} MiB" }
+  "{bytes >> 10} KiB"
+}
+
+pub fn format_rounded(bytes: Int) -> Text { printf.format_size(bytes, :binary) }
+
+expect Limit.read("1.5g") == Limit { bytes: 1536 << 20 }
+expect Limit.read(each("0", "1000", "6K", "-4K", "lots")) is none
+expect format_limit((20 << 20) + 4096) == "20484 KiB"
+
+test "a limit reads back as it's printed" (pages: u32) {
+  limit = Limit { bytes: (Int(pages) + 1) * page_bytes }
+  expect Limit.read(limit.text()) == limit
+}

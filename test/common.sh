@@ -1,0 +1,37 @@
+# Helpers for the scripts in this folder. Each runs in an empty folder, with the tool in $PROGRAM.
+
+fail() {
+  echo "$*"
+  cat out err
+  exit 1
+}
+
+# Runs the tool, saves what it prints in the files out and err, and checks its exit code.
+expect_exit() {
+  expected_code=$1
+  shift
+  code=0
+  "$PROGRAM" --cases cases "$@" > out 2> err || code=$?
+  [ "$code" = "$expected_code" ] || fail "$*: expected exit code $expected_code, but got $code"
+}
+
+expect_text() {
+  grep -q -- "$1" out || fail "expected '$1'"
+}
+
+# add_case NAME INPUT ANSWER
+add_case() {
+  mkdir -p cases
+  echo "$2" > "cases/$1.in"
+  echo "$3" > "cases/$1.out"
+}
+
+# Prints the reported limit in KiB.
+reported_limit() {
+  sed -n 's/^Smallest limit:.*ulimit -v \([0-9]*\))$/\1/p' out
+}
+
+expect_limit_between() {
+  limit=$(reported_limit)
+  [ "$limit" -ge "$1" ] && [ "$limit" -le "$2" ] || fail "expected a limit from $1 to $2 KiB"
+}
