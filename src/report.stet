@@ -2,7 +2,7 @@
 import printf
 import unicode
 import unix
-import ./runs { History, Outcome }
+import ./runs { History, Memory, Outcome }
 import ./search { Figure, Findings, Plan }
 import ./sizes { format_limit, format_rounded }
 
@@ -42,6 +42,7 @@ fn render_figure(figure: Figure, plan: Plan, histories: [History], names: [Text]
     }
   )
 
+  lines.append(describe_memory(histories.flat_map(history => memory_at(history, limit))))
   if figure.failed_at > 0 {
     lines.append(describe_boundary(figure, plan, histories[figure.hungriest]))
   }
@@ -51,6 +52,29 @@ fn render_figure(figure: Figure, plan: Plan, histories: [History], names: [Text]
   }
 
   "{join_lines(lines)}\n{input_table(limit, plan, histories, names)}"
+}
+
+fn describe_memory(runs: [Memory]) -> List<Text> {
+  var lines: List<Text> = ["Resident memory:  {format_resident(runs)}"]
+  if runs.max_by(run => run.resident_together) is some(run) and run.processes > 1 {
+    together = format_rounded(run.resident_together)
+    lines.push(
+      "  That's its largest process. It ran {run.processes} at once, with {together} between them."
+    )
+    lines.push("  The limit applies to each process separately.")
+  }
+
+  lines
+}
+
+fn format_resident(runs: [Memory]) -> Text {
+  largest = runs.max_by(run => run.resident) else panic("every input ran at the limit")
+  if largest.resident == 0 { return "not seen" }
+  "{if largest.has_final_peak { "" } else { "at least " }}{format_rounded(largest.resident)}"
+}
+
+fn memory_at(history: History, limit: Int) -> List<Memory> {
+  history.runs.filter(run => run.limit == limit).map(run => run.outcome.memory)
 }
 
 fn describe_boundary(figure: Figure, plan: Plan, history: History) -> List<Text> {
@@ -76,17 +100,18 @@ fn describe_boundary(figure: Figure, plan: Plan, history: History) -> List<Text>
 }
 
 fn input_table(limit: Int, plan: Plan, histories: [History], names: [Text]) -> Text {
-  var rows: List<List<Text>> = [["input", "passes", "slowest", "with room"]]
+  var rows: List<List<Text>> = [["input", "passes", "resident", "slowest", "with room"]]
   for input, history in histories {
     rows.push([
       names[input],
       "{history.passes_at(limit)}",
+      format_resident(memory_at(history, limit)),
       format_time(slowest_at(history, limit)),
       format_time(slowest_at(history, plan.room)),
     ])
   }
 
-  "At the limit:\n{unicode.format_table(rows, [:left, :right, :right, :right])}"
+  "At the limit:\n{unicode.format_table(rows, [:left, :right, :right, :right, :right])}"
 }
 
 fn slowest_at(history: History, limit: Int) -> Duration {

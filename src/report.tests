@@ -2,13 +2,15 @@ import ./runs { Exit }
 
 const mib = 1 << 20
 const plan = Plan { room: 4096 * mib, step: 64 << 10, repeats: 5 }
-const passing = Outcome { exit: :exited(0), is_answer_right: true, time: 250ms }
+const memory = Memory { resident: 18 * mib, processes: 1, has_final_peak: true }
+const passing = Outcome { exit: :exited(0), is_answer_right: true, time: 250ms, memory }
+const brief = Outcome { ..passing, memory: Memory { resident: 300 << 10, processes: 1 } }
 const aborting = Outcome { exit: :killed(6), is_answer_right: false, last_error: "bad_alloc" }
 
 // Reports on a solution that always passes small.in, and does as `big` says with big.in.
 fn report_on(big: fn(Int) -> Outcome) -> Text {
   findings = search.measure(plan, 2, (input, limit) => {
-    if input == 1 { big(limit) } else if limit >= mib { passing } else { aborting }
+    if input == 1 { big(limit) } else if limit >= mib { brief } else { aborting }
   })
 
   render(findings, plan, ["small.in", "big.in"])
@@ -18,15 +20,16 @@ test "a sharp boundary" {
   expect report_on(limit => if limit >= 20 * mib { passing } else { aborting }) == """
     Smallest limit:   20.0 MiB (ulimit -v 20480)
     Hungriest input:  big.in
+    Resident memory:  18.0 MiB
     Boundary:         sharp
       at 4 GiB it passed 13 of 13 runs
       at 20 MiB it passed 5 of 5 runs
       at 20416 KiB it failed 5 of 5 runs: killed by SIGABRT ("bad_alloc")
 
     At the limit:
-    input     passes  slowest  with room
-    small.in       5   0.250s     0.250s
-    big.in         5   0.250s     0.250s
+    input     passes            resident  slowest  with room
+    small.in       5  at least 300.0 KiB   0.250s     0.250s
+    big.in         5            18.0 MiB   0.250s     0.250s
 
     """
 }
@@ -75,6 +78,15 @@ test "nor has a flaky one's" {
   })
 
   expect report.starts_with("Flaky: big.in sometimes fails") and not report.contains("ulimit")
+}
+
+test "the resident memory is what was seen at the limit, and not with room" {
+  greedy = Outcome { ..passing, memory: Memory { ..memory, resident: 900 * mib } }
+  report = report_on(limit => {
+    if limit > 20 * mib { greedy } else if limit == 20 * mib { passing } else { aborting }
+  })
+
+  expect report.contains("Resident memory:  18.0 MiB\n")
 }
 
 test "a limit that's close to the room comes with a warning" {

@@ -4,10 +4,21 @@
 // How the solution's process ended.
 pub type Exit = exited(Int) | killed(Int) | timed_out
 
+// The most memory that was seen during a run. It may have used more between two looks.
+pub data Memory {
+  resident: Int = 0,       // of the largest process
+  address_space: Int = 0,  // likewise
+  processes: Int = 0,      // that were alive at once
+  resident_together: Int = 0,
+  // Whether the kernel gave the peak at the exit, so that `resident` isn't just from looks.
+  has_final_peak: Bool = false,
+}
+
 pub data Outcome {
   exit: Exit,
   is_answer_right: Bool,
   time: Duration = 0s,
+  memory: Memory = Memory {},
   last_error: Text = "",  // the last line that it wrote to standard error
 }
 

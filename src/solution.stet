@@ -5,7 +5,8 @@ import net
 import system
 import tasks
 import ./answer { Answer }
-import ./runs { Exit, Outcome }
+import ./memory { Watcher }
+import ./runs { Exit, Memory, Outcome }
 import ./strays { Sweeper }
 
 const chunk_bytes = 64 << 10
@@ -28,22 +29,36 @@ pub fn Solution.run(self, input: Path, answer: Answer, limit: Int) -> Outcome {
   started = Clock.monotonic()
   var output = Pipe.of(child, :output), checker = answer.checker()
   var errors = Pipe.of(child, :error), error_tail = List<u8>()
+  var watcher = Watcher(Exec.pid(child)), next_sample = started
 
   // Each round reads only one chunk, so that endless output can't put off the time limit.
   while not Exec.has_ended(child) and Clock.monotonic() - started < @time_limit {
-    wait_for_activity(child, [output, errors], 10ms)
+    pause = sampling_pause(Clock.monotonic() - started)
+    if Clock.monotonic() >= next_sample {
+      watcher.sample()
+      next_sample = Clock.monotonic() + pause
+    }
+
+    wait_for_activity(child, [output, errors], pause)
     checker.add(output.read())
     keep_tail(edit error_tail, errors.read())
   }
 
   time = Clock.monotonic() - started
+  memory = add_final_peak(watcher.seen, child)
   exit = finish(child)
   @sweeper.sweep()
 
   // Nothing is left that could write, so these end.
   output.drain(chunk => checker.add(chunk))
   errors.drain(chunk => keep_tail(edit error_tail, chunk))
-  Outcome { exit, is_answer_right: checker.is_right(), time, last_error: last_line(error_tail) }
+  Outcome {
+    exit,
+    is_answer_right: checker.is_right(),
+    time,
+    memory,
+    last_error: last_line(error_tail),
+  }
 }
 
 fn Solution.start(self, input: Path, limit: Int) -> exec.Child {
@@ -66,6 +81,16 @@ fn Solution.start(self, input: Path, limit: Int) -> exec.Child {
     :not_runnable => fail error.other("can't run {@program}: it isn't a program, or has no #! line")
     :failed(cause) => fail error.other("can't run {@program}: {cause}")
   }
+}
+
+// Short runs get frequent looks, and long ones aren't slowed by them.
+fn sampling_pause(elapsed: Duration) -> Duration { (elapsed / 10).clamp(200us, 10ms) }
+
+// /proc has nothing to say once a process has exited, so the last moments are missed. The kernel
+// keeps the true peak, but can only tell it apart from this program's own if it's higher.
+fn add_final_peak(seen: Memory, child: exec.Child) -> Memory {
+  :ok(_, _, some(peak)) = Exec.resource_usage(child) else return seen
+  Memory { ..seen, resident: max(seen.resident, peak), has_final_peak: true }
 }
 
 // Kills the child if it's still running, along with its descendants.

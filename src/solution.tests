@@ -1,6 +1,8 @@
 import exec { FakeExec, FakeStreams, Orphan, Script, Scripts }
+import system { FakeDisk }
 
 with Exec, Scripts = FakeExec.new(), Net = FakeStreams.new()
+with Fs, Disk, FileInfo, FileControl = FakeDisk.new()
 
 fn run_script(script: Script) -> Outcome {
   Exec.register("./solve", script)
@@ -11,6 +13,12 @@ test "a run reports its exit, its answer and its time" {
   outcome = run_script(Script { steps: [:stdout("4"), :sleep(2s), :stdout("2\n")] })
   expect outcome.exit == :exited(0) and outcome.is_answer_right
   expect 2s <= outcome.time < 2.1s
+}
+
+test "the kernel's peak is used if there is one" {
+  expect run_script(Script { resource_usage: (0, 0, 5000) }).memory
+    == Memory { resident: 5000, has_final_peak: true }
+  expect run_script(Script {}).memory == Memory {}
 }
 
 test "a failed run keeps the last line of its errors" {

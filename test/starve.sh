@@ -14,6 +14,7 @@ expect_exit 0 ./student abort
 expect_limit_between $((24 * 1024)) $((28 * 1024))
 expect_text 'Hungriest input: *b.in'
 expect_text 'killed by SIGABRT ("out of memory")'
+expect_text 'Resident memory: *2[4-7]\.. MiB$'
 found=$(reported_limit)
 
 # The same run passes with that limit as its room, and fails two steps below it.
@@ -31,6 +32,11 @@ for symptom in hang babble; do
   expect_limit_between $((32 * 1024)) $((32 * 1024))
   expect_text 'failed 2 of 2 runs: ran out of time'
 done
+
+# Each process has the limit to itself, so the report says what they took together.
+expect_exit 0 --repeats 2 --step 16M sh -c 'echo 24 | ./student linger > /dev/null & ./student linger; wait'
+expect_limit_between $((32 * 1024)) $((32 * 1024))
+expect_text 'at once, with 5[0-9]\.. MiB between them'
 
 expect_exit 1 sh -c 'echo 24; kill -SEGV $$'
 expect_text '^Broken: b.in'
