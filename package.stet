@@ -6,3 +6,5 @@ limits src/main.stet
   may read anything
   may run anything
   only src/solution may use exec.any_program
+  // The tool never limits itself.
+  nobody may use ProcessControl

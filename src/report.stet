@@ -38,7 +38,7 @@ fn render_figure(figure: Figure, plan: Plan, histories: [History], names: [Text]
     if figure.failed_at == 0 {
       "Hungriest input:  not known, since none failed. Try a smaller --step."
     } else {
-      "Hungriest input:  {names[figure.hungriest]}"
+      "Hungriest input:  {names[figure.hungriest]}{describe_ties(figure, histories)}"
     }
   )
 
@@ -51,7 +51,12 @@ fn render_figure(figure: Figure, plan: Plan, histories: [History], names: [Text]
     lines.append(["", "The roomy runs had less than twice this limit. Raise --room to be sure."])
   }
 
-  "{join_lines(lines)}\n{input_table(limit, plan, histories, names)}"
+  "{join_lines(lines)}\n{input_table(figure, plan, histories, names)}"
+}
+
+fn describe_ties(figure: Figure, histories: [History]) -> Text {
+  others = histories.count(history => history.failures_at(figure.failed_at) > 0) - 1
+  if others == 0 { "" } else { " (tied with {others.with_noun("other", "others")})" }
 }
 
 fn describe_memory(runs: [Memory]) -> List<Text> {
@@ -99,8 +104,11 @@ fn describe_boundary(figure: Figure, plan: Plan, history: History) -> List<Text>
   lines
 }
 
-fn input_table(limit: Int, plan: Plan, histories: [History], names: [Text]) -> Text {
-  var rows: List<List<Text>> = [["input", "passes", "resident", "slowest", "with room"]]
+fn input_table(figure: Figure, plan: Plan, histories: [History], names: [Text]) -> Text {
+  limit = figure.limit
+  var rows: List<List<Text>> = [
+    ["input", "passes", "resident", "slowest", "with room", "a step lower"],
+  ]
   for input, history in histories {
     rows.push([
       names[input],
@@ -108,10 +116,16 @@ fn input_table(limit: Int, plan: Plan, histories: [History], names: [Text]) -> T
       format_resident(memory_at(history, limit)),
       format_time(slowest_at(history, limit)),
       format_time(slowest_at(history, plan.room)),
+      summarize_runs(history, figure.failed_at),
     ])
   }
 
   "At the limit:\n{unicode.format_table(rows, [:left, :right, :right, :right, :right])}"
+}
+
+fn summarize_runs(history: History, limit: Int) -> Text {
+  if history.failures_at(limit) > 0 { return "failed" }
+  if history.passes_at(limit) > 0 { "passed" } else { "not tried" }
 }
 
 fn slowest_at(history: History, limit: Int) -> Duration {

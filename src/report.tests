@@ -27,11 +27,16 @@ test "a sharp boundary" {
       at 20416 KiB it failed 5 of 5 runs: killed by SIGABRT ("bad_alloc")
 
     At the limit:
-    input     passes            resident  slowest  with room
-    small.in       5  at least 300.0 KiB   0.250s     0.250s
-    big.in         5            18.0 MiB   0.250s     0.250s
+    input     passes            resident  slowest  with room  a step lower
+    small.in       5  at least 300.0 KiB   0.250s     0.250s  passed
+    big.in         5            18.0 MiB   0.250s     0.250s  failed
 
     """
+}
+
+test "inputs that need the same are called a tie" {
+  report = report_on(limit => if limit >= mib { passing } else { aborting })
+  expect report.contains("Hungriest input:  small.in (tied with 1 other)\n")
 }
 
 test "a fuzzy boundary" {

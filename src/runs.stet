@@ -96,3 +96,9 @@ pub fn History.wavers(self) -> Bool {
   highest = @highest_failure()
   @runs.any(run => run.passed() and run.limit <= highest)
 }
+
+// The first run is a roomy one, so this is what it takes when nothing holds it back.
+pub fn History.first_address_space(self) -> Int {
+  first = @runs.first() else return 0
+  first.outcome.memory.address_space
+}

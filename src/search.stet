@@ -144,6 +144,11 @@ fn next_step(plan: Plan, histories: [History]) -> Step {
     return :done(:erratic(hungriest, failed_at))
   }
 
+  // Others may need just as much, and then it would be misleading to name only one.
+  if failed_at > 0 and histories.find_where(other => other.runs_at(failed_at) == 0) is some(input) {
+    return :run(input, failed_at)
+  }
+
   :done(:measured(Figure { limit, hungriest, failed_at, always_failed_at }))
 }
 
@@ -173,14 +178,16 @@ fn input_to_confirm(plan: Plan, histories: [History], limit: Int) -> Int? {
     else histories.find_where(history => history.passes_at(limit) < plan.runs_needed(history))
 }
 
-// Only this input is bisected. If another fails at its limit, that one takes over from there.
+// Only this input is bisected. If another fails at its limit, that one takes over from there. Until
+// one has failed, the best guess is the one that took the most address space.
 fn find_hungriest(histories: [History]) -> Int {
   claim 0 <= result < histories.size
   claim every history in histories {
     history.highest_failure() <= histories[result].highest_failure()
   }
 
-  histories.find_max_by(history => history.highest_failure()) else panic("there is an input")
+  histories.find_max_by(history => (history.highest_failure(), history.first_address_space()))
+    else panic("there is an input")
 }
 
 // Closes in on the lowest limit where it always passes. An input that wavers has to earn each upper

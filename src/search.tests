@@ -1,5 +1,5 @@
 import random
-import ./runs { Exit }
+import ./runs { Exit, Memory }
 
 const mib = 1 << 20
 const usual = Plan { room: 4096 * mib, step: 64 << 10, repeats: 5 }
@@ -31,6 +31,18 @@ test "finds the limit and the hungriest input" {
   expect findings.figure().always_failed_at == 20 * mib
   expect findings.histories[1].failures_at(20 * mib) == 5
   expect findings.run_count() < 100
+}
+
+test "the input that took the most with room is tried first, which spares the others" {
+  findings = measure(usual, 50, (input, limit) => {
+    need = (input + 1) * mib
+    Outcome { ..outcome_of(limit >= need), memory: Memory { address_space: need } }
+  })
+
+  expect findings.figure().limit == 50 * mib
+
+  // Five runs with room, five at the limit, and one a step below it.
+  expect findings.histories[..49].all(history => history.runs.size == 11)
 }
 
 type Small = Int where 1 <= it <= 200

@@ -25,6 +25,11 @@ pub fn Solution.new(program: Str, arguments: [Text], time_limit: Duration) -> So
 
 // Fails only if the run couldn't be made or cleaned up. A solution that fails is an outcome.
 pub fn Solution.run(self, input: Path, answer: Answer, limit: Int) -> Outcome {
+  // However a run ends, it has no outcome until what it left behind has been swept up.
+  claim if succeeds {
+    after exec.start(_, _) returned _ { Sweeper.sweep returned _ }
+  }
+
   child = @start(input, limit)
   started = Clock.monotonic()
   var output = Pipe.of(child, :output), checker = answer.checker()
@@ -96,10 +101,6 @@ fn add_final_peak(seen: Memory, child: exec.Child) -> Memory {
 // Kills the child if it's still running, along with its descendants.
 fn finish(child: exec.Child) -> Exit {
   is_in_time = Exec.has_ended(child)
-
-  // Leftovers are expected here. Asking about them stops the runtime from printing a warning.
-  if is_in_time { _ = Exec.killed_leftovers(child) }
-
   match exec.stop(child, :kill, 0s) {
     :exited(code) if is_in_time => :exited(code)
     :killed(signal) if is_in_time => :killed(signal)
