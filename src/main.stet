@@ -19,6 +19,7 @@ data Options {
   step: Limit = Limit { bytes: 64 << 10 },  // how closely to find the limit
   repeats: Repeats = 5,                     // how many times each input has to pass
   timeout: TimeLimit = 10s,                 // how long one run may take
+  verbose: Bool,                            // print each run on standard error
   program: cli.Setting,
   arguments: cli.Rest,
 } where step.bytes <= room.bytes, "--step is larger than --room"
@@ -31,6 +32,7 @@ Options is cli.Cli {
   room as "--room SIZE",
   step as "--step SIZE",
   timeout as "--timeout TIME",
+  verbose as "-v --verbose",
   program as "PROGRAM",
   arguments as "ARGUMENT"
 }
@@ -42,7 +44,13 @@ fn run(options: Options) -> Verdict {
   solution = Solution(options.program.text(), options.arguments.texts(), options.timeout)
 
   findings = search.measure(plan, loaded.size, (input, limit) => {
-    solution.run(loaded[input].input, loaded[input].answer, limit)
+    case = loaded[input]
+    outcome = solution.run(case.input, case.answer, limit)
+    if options.verbose {
+      io.print_error(report.describe_run(case.name, limit, outcome))
+    }
+
+    outcome
   })
 
   io.write_stdout(report.render(findings, plan, loaded.map(case => copy case.name)))

@@ -34,6 +34,18 @@ test "a wrong answer is broken, though it exits with 0" {
   })
 }
 
+test "--verbose prints each run" {
+  with_solution(right, () => {
+    lines = run_command("--cases cases -v --room 2M --step 1M --repeats 2 solve").stderr.lines()
+    expect lines.map(line => copy line.cut(',').0) == [
+      "a.in at 2 MiB: passed",
+      "a.in at 2 MiB: passed",
+      "a.in at 1 MiB: passed",
+      "a.in at 1 MiB: passed",
+    ]
+  })
+}
+
 test "one crash makes it flaky" {
   with_solution(right, () => {
     Exec.register_once("solve", Script { code: 1 })

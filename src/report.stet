@@ -31,6 +31,14 @@ pub fn render(findings: Findings, plan: Plan, names: [Text]) -> Text {
   join_lines(lines)
 }
 
+// One line, for following a search as it goes.
+pub fn describe_run(name: Str, limit: Int, outcome: Outcome) -> Text {
+  usage = "{format_time(outcome.time)}, resident {format_resident([outcome.memory])}"
+  printf.replace_control_chars(
+    "{name} at {format_limit(limit)}: {describe_outcome(outcome)}, {usage}"
+  )
+}
+
 fn render_figure(figure: Figure, plan: Plan, histories: [History], names: [Text]) -> Text {
   limit = figure.limit
   var lines: List<Text> = ["Smallest limit:   {format_rounded(limit)} (ulimit -v {limit >> 10})"]
