@@ -164,9 +164,7 @@ fn describe_outcome(outcome: Outcome) -> Text {
     :timed_out => "ran out of time"
   }
 
-  if outcome.last_error.is_empty() { return ending }
-  shown = outcome.last_error.first_bytes(120)
-  "{ending} (\"{shown}{if shown.size < outcome.last_error.size { "..." } else { "" }}\")"
+  if outcome.errors.is_empty() { ending } else { "{ending} (\"{outcome.errors}\")" }
 }
 
 fn signal_name(number: Int) -> Text {

@@ -5,7 +5,7 @@ const plan = Plan { room: 4096 * mib, step: 64 << 10, repeats: 5 }
 const memory = Memory { resident: 18 * mib, processes: 1, has_final_peak: true }
 const passing = Outcome { exit: :exited(0), is_answer_right: true, time: 250ms, memory }
 const brief = Outcome { ..passing, memory: Memory { resident: 300 << 10, processes: 1 } }
-const aborting = Outcome { exit: :killed(6), is_answer_right: false, last_error: "bad_alloc" }
+const aborting = Outcome { exit: :killed(6), is_answer_right: false, errors: "bad_alloc" }
 
 // Reports on a solution that always passes small.in, and does as `big` says with big.in.
 fn report_on(big: fn(Int) -> Outcome) -> Text {
@@ -99,5 +99,5 @@ test "a limit that's close to the room comes with a warning" {
 }
 
 test "a solution's errors can't control the terminal" {
-  expect not report_on(_ => Outcome { ..aborting, last_error: "\u{1b}[2J" }).contains("\u{1b}")
+  expect not report_on(_ => Outcome { ..aborting, errors: "\u{1b}[2J" }).contains("\u{1b}")
 }

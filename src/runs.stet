@@ -19,7 +19,7 @@ pub data Outcome {
   is_answer_right: Bool,
   time: Duration = 0s,
   memory: Memory = Memory {},
-  last_error: Text = "",  // the last line that it wrote to standard error
+  errors: Text = "",  // an excerpt of what it wrote to standard error
 }
 
 pub data Run { limit: Int, outcome: Outcome }

@@ -5,12 +5,12 @@ import net
 import system
 import tasks
 import ./answer { Answer }
+import ./excerpt { Excerpt }
 import ./memory { Watcher }
 import ./runs { Exit, Memory, Outcome }
 import ./strays { Sweeper }
 
 const chunk_bytes = 64 << 10
-const kept_error_bytes = 4096
 
 pub type Solution { program: Text, command: Command, time_limit: Duration, sweeper: Sweeper }
 
@@ -33,7 +33,7 @@ pub fn Solution.run(self, input: Path, answer: Answer, limit: Int) -> Outcome {
   child = @start(input, limit)
   started = Clock.monotonic()
   var output = Pipe.of(child, :output), checker = answer.checker()
-  var errors = Pipe.of(child, :error), error_tail = List<u8>()
+  var errors = Pipe.of(child, :error), excerpt = Excerpt()
   var watcher = Watcher(Exec.pid(child)), next_sample = started
 
   // Each round reads only one chunk, so that endless output can't put off the time limit.
@@ -46,7 +46,7 @@ pub fn Solution.run(self, input: Path, answer: Answer, limit: Int) -> Outcome {
 
     wait_for_activity(child, [output, errors], pause)
     checker.add(output.read())
-    keep_tail(edit error_tail, errors.read())
+    excerpt.add(errors.read())
   }
 
   time = Clock.monotonic() - started
@@ -56,14 +56,8 @@ pub fn Solution.run(self, input: Path, answer: Answer, limit: Int) -> Outcome {
 
   // Nothing is left that could write, so these end.
   output.drain(chunk => checker.add(chunk))
-  errors.drain(chunk => keep_tail(edit error_tail, chunk))
-  Outcome {
-    exit,
-    is_answer_right: checker.is_right(),
-    time,
-    memory,
-    last_error: last_line(error_tail),
-  }
+  errors.drain(chunk => excerpt.add(chunk))
+  Outcome { exit, is_answer_right: checker.is_right(), time, memory, errors: excerpt.summary() }
 }
 
 fn Solution.start(self, input: Path, limit: Int) -> exec.Child {
@@ -151,14 +145,4 @@ fn Pipe.drain(edit self, handle: fn([u8])) {
     if chunk.is_empty() { return }
     handle(chunk)
   }
-}
-
-fn keep_tail(edit tail: List<u8>, chunk: [u8]) {
-  tail.extend(chunk)
-  if tail.size > kept_error_bytes { tail.remove_range(0, tail.size - kept_error_bytes) }
-}
-
-fn last_line(bytes: [u8]) -> Text {
-  (before, after) = bytes.trim().cut_last('\n')
-  (after else before).trim().utf8_lossy()
 }

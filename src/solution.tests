@@ -21,11 +21,11 @@ test "the kernel's peak is used if there is one" {
   expect run_script(Script {}).memory == Memory {}
 }
 
-test "a failed run keeps the last line of its errors" {
+test "a failed run keeps the first and last lines of its errors" {
   noise = "noise\n".repeat(5000)
   outcome = run_script(Script { code: 1, steps: [:stderr(noise), :stderr("MemoryError\n\n")] })
   expect outcome.exit == :exited(1) and not outcome.is_answer_right
-  expect outcome.last_error == "MemoryError"
+  expect outcome.errors == "noise ... MemoryError"
 }
 
 test "a hang is killed at the time limit, even after the right answer" {
