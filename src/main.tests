@@ -37,12 +37,9 @@ test "a wrong answer is broken, though it exits with 0" {
 test "--verbose prints each run" {
   with_solution(right, () => {
     lines = run_command("--cases cases -v --room 2M --step 1M --repeats 2 solve").stderr.lines()
-    expect lines.map(line => copy line.cut(',').0) == [
-      "a.in at 2 MiB: passed",
-      "a.in at 2 MiB: passed",
-      "a.in at 1 MiB: passed",
-      "a.in at 1 MiB: passed",
-    ]
+    expect lines.map(line => copy line.cut(',').0)
+      == List<Text>.filled(2, "a.in at 2 MiB: passed")
+        + List<Text>.filled(8, "a.in at 1 MiB: passed")
   })
 }
 

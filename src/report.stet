@@ -72,7 +72,7 @@ fn describe_memory(runs: [Memory]) -> List<Text> {
   if runs.max_by(run => run.resident_together) is some(run) and run.processes > 1 {
     together = format_rounded(run.resident_together)
     lines.push(
-      "  That's its largest process. It ran {run.processes} at once, with {together} between them."
+      "  That's its largest process. It ran up to {run.processes} at once, with up to {together} seen in all."
     )
     lines.push("  The limit applies to each process separately.")
   }

@@ -23,13 +23,13 @@ test "a sharp boundary" {
     Resident memory:  18.0 MiB
     Boundary:         sharp
       at 4 GiB it passed 13 of 13 runs
-      at 20 MiB it passed 5 of 5 runs
+      at 20 MiB it passed 20 of 20 runs
       at 20416 KiB it failed 5 of 5 runs: killed by SIGABRT ("bad_alloc")
 
     At the limit:
     input     passes            resident  slowest  with room  a step lower
     small.in       5  at least 300.0 KiB   0.250s     0.250s  passed
-    big.in         5            18.0 MiB   0.250s     0.250s  failed
+    big.in        20            18.0 MiB   0.250s     0.250s  failed
 
     """
 }

@@ -2,8 +2,9 @@
 // An input is known by its position in the list of histories.
 import ./runs { History, Outcome, Run }
 
-// An input that wavers has to pass this many times as often, since luck may explain a few passes.
-const wavering_factor = 4
+// Near a boundary, luck may explain a few passes. So the hungriest input, and any that wavers, has
+// to pass this many times as often as the others.
+const doubt_factor = 4
 
 pub data Plan {
   room: Int,     // the limit that counts as plenty
@@ -133,6 +134,7 @@ fn next_step(plan: Plan, histories: [History]) -> Step {
   }
 
   if input_to_confirm(plan, histories, limit) is some(input) { return :run(input, limit) }
+  if history.passes_at(limit) < doubt_factor * plan.repeats { return :run(hungriest, limit) }
 
   always_failed_at = history.highest_failure_below_passes(plan.room)
   if probe_lower_edge(plan, history, always_failed_at) is some(probe) {
@@ -167,7 +169,7 @@ fn input_to_run_with_room(plan: Plan, histories: [History]) -> Int? {
     else input_to_confirm(plan, histories, plan.room)
     else histories.find_where(history => {
       failures = history.runs.count(run => not run.passed())
-      history.wavers() and history.passes_at(plan.room) < wavering_factor * failures
+      history.wavers() and history.passes_at(plan.room) < doubt_factor * failures
     })
 }
 
@@ -206,14 +208,16 @@ fn probe_lower_edge(plan: Plan, history: History, always_failed_at: Int) -> Int?
   plan.halfway(always_failed_at, history.lowest_pass_above(0, plan.room))
 }
 
-// Starving happens again at about the same limit, and a rare bug that struck there doesn't.
+// Starving happens again at about the same limit, and a rare bug that struck there doesn't. The
+// failures have to be at a single limit, or a long search would collect enough of them by chance.
 fn is_failure_repeatable(plan: Plan, history: History, failed_at: Int) -> Bool {
-  failed_at == 0
-    or history.runs.count(run => not run.passed() and run.limit >= failed_at / 2) >= plan.repeats
+  failed_at == 0 or history.runs.any(run => {
+    run.limit >= failed_at / 2 and history.failures_at(run.limit) >= plan.repeats
+  })
 }
 
 fn Plan.runs_needed(self, history: History) -> Int {
-  if history.wavers() { wavering_factor * @repeats } else { @repeats }
+  if history.wavers() { doubt_factor * @repeats } else { @repeats }
 }
 
 // Returns a limit to try between two others, unless they're within a step of each other.

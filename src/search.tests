@@ -142,7 +142,7 @@ test "a single crash with far more than it needs isn't blamed on memory" {
   expect findings.verdict == :erratic(0, 256 * mib)
 }
 
-test "a crash that has nothing to do with memory never inflates the figure" {
+test "a crash that has nothing to do with memory is only mistaken for it near the boundary" {
   crash_rate = each(0.01, 0.03, 0.1, 0.3)
   for seed in 0..200 {
     var rng = random.new(u64(seed))
@@ -162,6 +162,21 @@ test "a solution whose appetite varies widely gets a figure for its hungriest da
 
     expect findings.figure().limit == 50 * mib
   }
+}
+
+test "a limit that fails one run in four is seldom given out by luck" {
+  var unsafe = 0
+  for seed in 0..200 {
+    var rng = random.new(u64(seed))
+    findings = measure_fake(usual, 1, (_, limit) => {
+      limit >= 10 * mib + if rng.chance(0.25) { 2 * usual.step } else { 0 }
+    })
+
+    if findings.figure().limit < 10 * mib + 2 * usual.step { unsafe += 1 }
+  }
+
+  // Twenty lucky passes in a row come once in 300 tries.
+  expect unsafe <= 3
 }
 
 test "the search ends whatever the solution does" (results: List<Bool>) {

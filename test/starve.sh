@@ -36,7 +36,7 @@ done
 # Each process has the limit to itself, so the report says what they took together.
 expect_exit 0 --repeats 2 --step 16M sh -c 'echo 24 | ./student linger > /dev/null & ./student linger; wait'
 expect_limit_between $((32 * 1024)) $((32 * 1024))
-expect_text 'at once, with 5[0-9]\.. MiB between them'
+expect_text 'at once, with up to 5[0-9]\.. MiB seen in all'
 
 expect_exit 1 sh -c 'echo 24; kill -SEGV $$'
 expect_text '^Broken: b.in'
