@@ -16,3 +16,17 @@
 5. Memory isn't blamed for a failure until the same input has passed again with plenty of room.
 6. The limit binds only the solution.
 7. Nothing from one run is still alive when the next begins.
+
+## Other rules that a user would notice
+- A broken or flaky report names only the first input that was caught.
+- A NAME.in with no NAME.out is an error. Other files in the folder are ignored.
+- An input has to be a regular file, or a link to one.
+- Sizes count in 1,024s and have to be multiples of 4K. `--repeats` is at least 2.
+- A run ends when the solution's first process does. Whatever it left running is killed, and doesn't
+  make it fail.
+- A solution that can't be started, or a process that can't be killed within 30 seconds, ends the
+  tool with 2.
+- The solution writes no core files, and can't gain privileges through a set-id program.
+- Resident memory is the peak of the largest process, in the runs at the limit. It's marked "at
+  least" if it's only from looks at /proc, and "not seen" if the runs ended before the first look.
+- If the limit is over half of `--room`, the report warns that the roomy runs weren't very roomy.
