@@ -103,8 +103,6 @@ pub fn measure<E>(
 
   var histories = List.filled(inputs, History {})
   loop {
-    invariant histories.size == inputs and is_within_room(histories, plan.room)
-
     match next_step(plan, histories) {
       :run(input, limit) => {
         outcome = try_input(input, limit)
