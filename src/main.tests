@@ -1,7 +1,7 @@
 // These tests run the real main on a simulated machine, whose children ignore memory limits.
 // The scripts in test/ starve real ones.
 import exec { Script }
-import server/scenarios { CommandResult, run_command }
+import server/scenarios { CommandResult, run_command, write_file }
 
 with scenarios
 
@@ -66,5 +66,49 @@ test "the teacher's mistakes aren't blamed on the solution" {
     result = run_command(arguments)
     expect result.exit_code == 2 and result.stdout == ""
     expect result.stderr.contains(message)
+  })
+}
+
+test "an input that isn't a regular file is refused, and nothing is run" {
+  with_solution(right, () => {
+    write_file("cases/b.in/inside", "")
+    write_file("cases/b.out", "42\n")
+    expect run_command("--cases cases solve")
+      == CommandResult { exit_code: 2, stderr: "memlimit: \"b.in\" isn't a regular file\n" }
+    expect Exec.calls.is_empty()
+  })
+}
+
+test "--room may be as high as the shell's own hard limit, and no higher" {
+  with_solution(right, () => {
+    Process.resource_limit.answer_next(:ok(512 << 20, 1 << 30))
+    expect run_command("--cases cases --room 1048580K solve") == CommandResult {
+      exit_code: 2,
+      stderr: "memlimit: --room is above this shell's own limit of 1048576 KiB\n",
+    }
+
+    expect Exec.calls.is_empty()
+
+    Process.resource_limit.answer_next(:ok(512 << 20, 1 << 30))
+    expect run_command("--cases cases --room 1G solve").exit_code == 0
+  })
+}
+
+test "a solution that can't be killed ends the tool, and no other run begins" {
+  with_solution(Script { steps: [:sleep(1h)] }, () => {
+    for _ in 0..2 { Exec.wait.answer_next(:timed_out) }
+    expect run_command("--cases cases solve")
+      == CommandResult { exit_code: 2, stderr: "memlimit: the solution can't be killed\n" }
+    expect Exec.calls.size == 1
+  })
+}
+
+test "so does a sweep that fails" {
+  with_solution(right, () => {
+    Exec.adopted.answer_next(:ok([]))  // This look comes before the first run.
+    Exec.adopted.answer_next(:failed(:busy))
+    expect run_command("--cases cases solve")
+      == CommandResult { exit_code: 2, stderr: "memlimit: can't list the running processes\n" }
+    expect Exec.calls.size == 1
   })
 }

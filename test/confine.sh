@@ -1,0 +1,28 @@
+#!/bin/bash
+# The solution writes no core files and can't gain privileges, and a pipe isn't taken for an input.
+set -eu
+here=$(dirname "$0")
+. "$here/common.sh"
+briefly=(--repeats 2 --step 1G --room 1G)
+
+# Core files are allowed here, if they can be. The solution can't have them, even if it asks.
+ulimit -S -c "$(ulimit -H -c)"
+add_case a '' '0 0'
+expect_exit 0 "${briefly[@]}" sh -c 'echo $(ulimit -S -c) $(ulimit -H -c)'
+expect_exit 1 "${briefly[@]}" sh -c 'ulimit -S -c unlimited; kill -ABRT $$'
+expect_text 'killed by SIGABRT'
+[ -z "$(compgen -G 'core*')" ] || fail "a crash left a core file"
+
+# With this flag, the kernel ignores the set-id bits of whatever the solution or its children run.
+add_case a '' 1
+expect_exit 0 "${briefly[@]}" sh -c 'sed -n "s/^NoNewPrivs:\s*//p" /proc/self/status; true'
+
+# Nobody writes to this pipe, so even opening it would hang.
+mkfifo cases/b.in
+echo 1 > cases/b.out
+for input in pipe /dev/null nowhere; do
+  [ $input = pipe ] || ln -sf $input cases/b.in
+  expect_exit 2 touch ran
+  grep -q "b.in\" isn't a regular file" err || fail "$input: expected a refusal"
+  [ ! -e ran ] || fail "$input: the solution was run"
+done
