@@ -4,6 +4,7 @@
 // tell.
 import cli
 import error
+import exec
 import io
 import unix { Process }
 import ./cases
@@ -11,6 +12,7 @@ import ./report
 import ./search { Plan, Verdict }
 import ./sizes { Limit }
 import ./solution { Solution }
+import ./strays { Sweeper }
 
 // Finds the smallest address-space limit under which a solution still gives the right answers.
 data Options {
@@ -36,6 +38,17 @@ Options is cli.Cli {
   program as "PROGRAM",
   arguments as "ARGUMENT"
 }
+
+// No run begins until every earlier one has been swept up.
+claim before exec.start(_, _) {
+  after exec.start(_, _) returned _ { Sweeper.sweep returned _ }
+}
+
+// The processes that a sweep spares were listed before the first run, so none is the solution's.
+claim before Sweeper.new { exec.start never called }
+
+// There's no other way to start a process.
+claim never uses Exec.spawn except [exec.start]
 
 fn run(options: Options) -> Verdict {
   plan = Plan { room: options.room.bytes, step: options.step.bytes, repeats: options.repeats }

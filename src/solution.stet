@@ -30,6 +30,11 @@ pub fn Solution.run(self, input: Path, answer: Answer, limit: Int) -> Outcome {
     after exec.start(_, _) returned _ { Sweeper.sweep returned _ }
   }
 
+  // The sweep doesn't look at the solution's own process, so that has to be seen to end first.
+  claim before Sweeper.sweep {
+    exec.stop returned :exited(_) | :killed(_) or exec.wait_for_end returned :exited(_) | :killed(_)
+  }
+
   child = @start(input, limit)
   started = Clock.monotonic()
   var output = Pipe.of(child, :output), checker = answer.checker()

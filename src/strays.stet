@@ -15,6 +15,9 @@ pub type Sweeper {
 }
 
 pub fn Sweeper.new() -> Sweeper {
+  // Without this, what a run leaves would go to init, where no look would find it.
+  claim if succeeds { Exec.adopt_orphans returned :done }
+
   if Exec.adopt_orphans() is :failed(cause) {
     fail error.other("can't keep track of the solution's processes: {cause}")
   }
@@ -22,8 +25,29 @@ pub fn Sweeper.new() -> Sweeper {
   Sweeper { bystanders: list_children() }
 }
 
+spec fn Sweeper.spares_all(self, pids: [Int]) -> Bool {
+  every pid in pids { @bystanders.has(pid) }
+}
+
 // Returns once nothing is left, and fails if something won't die.
 pub fn Sweeper.sweep(self) {
+  // It only returns after a look that found no process but the bystanders, running or exited.
+  claim if succeeds {
+    last Exec.adopted returned :ok(running) and @spares_all(running)
+  }
+
+  claim if succeeds {
+    last Exec.unreaped returned :ok(exited) and @spares_all(exited)
+  }
+
+  // In the other order, one that forked and exited between the two lists would be missed.
+  claim if succeeds {
+    after Exec.adopted returned _ { Exec.unreaped called }
+  }
+
+  // No bystander is killed.
+  claim before Exec.take_adopted(pid) { not @bystanders.has(pid) }
+
   deadline = Clock.monotonic() + time_to_die
   loop {
     // Each one that dies may hand over children of its own, so look again after every round.
