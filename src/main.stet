@@ -49,6 +49,7 @@ claim before Sweeper.new { exec.start never called }
 
 // There's no other way to start a process.
 claim never uses Exec.spawn except [exec.start]
+claim never uses exec.start except [Solution.run]
 
 fn run(options: Options) -> Verdict {
   plan = Plan { room: options.room.bytes, step: options.step.bytes, repeats: options.repeats }

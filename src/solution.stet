@@ -23,8 +23,31 @@ pub fn Solution.new(program: Str, arguments: [Text], time_limit: Duration) -> So
   }
 }
 
+// The solution reads this input, and has this limit and no way to raise it. It can't write a core
+// file or gain privileges, and its descendants are tracked.
+spec fn is_confined(options: exec.Start, input: Path, limit: Int) -> Bool {
+  options.input is :file(path, :read)
+    and path == input
+    and options.limits == [
+      exec.ResourceLimit { resource: :memory, soft: limit, hard: limit },
+      exec.ResourceLimit { resource: :core, soft: 0, hard: 0 },
+    ]
+    and not options.inherits
+    and options.privileges is none
+    and options.group is :tree(_)
+}
+
 // Fails only if the run couldn't be made or cleaned up. A solution that fails is an outcome.
 pub fn Solution.run(self, input: Path, answer: Answer, limit: Int) -> Outcome {
+  // A run is one fresh process.
+  claim if succeeds { exec.start.calls.size == 1 }
+  claim before exec.start(_, options) { is_confined(options, input, limit) }
+
+  // An exit code is the solution's own, from before it was told to stop.
+  claim if succeeds and result.exit is :exited(code) { exec.stop returned :exited(code) }
+  claim if succeeds and result.exit is :exited(_) { last Exec.has_ended returned true }
+  claim after exec.stop(_, _, _) returned _ { Exec.has_ended never called }
+
   // However a run ends, it has no outcome until what it left behind has been swept up.
   claim if succeeds {
     after exec.start(_, _) returned _ { Sweeper.sweep returned _ }
