@@ -34,6 +34,41 @@ pub spec fn what_counts(text: [u8]) -> [u8] {
   without_end_breaks(without_end_blanks(with_lines_trimmed(text)))
 }
 
+spec fn is_visible(byte: u8) -> Bool { not is_padding(byte) and byte != '\n' }
+
+// No output is right that has lost, gained, changed or moved a visible byte.
+pub proof fn visible_bytes_count(text: [u8]) {
+  claim what_counts(text).filter(is_visible) == text.filter(is_visible)
+
+  trimming_keeps_visible(text)
+  ends_are_invisible(with_lines_trimmed(text))
+  ends_are_invisible(without_end_blanks(with_lines_trimmed(text)))
+}
+
+// Every other blank and line break counts too, if no line ends in a blank and the last isn't empty.
+pub proof fn inner_spacing_counts(text: [u8]) {
+  require text.last() is some(last) and is_visible(last)
+  require every i in 1..text.size { not (is_padding(text[i - 1]) and text[i] == '\n') }
+  claim what_counts(text) == text
+
+  nothing_to_trim(text)
+}
+
+// No output is wrong just because of a blank before a line break, or of either at the very end.
+pub proof fn end_spacing_is_ignored(text: [u8], spacing: u8, rest: [u8]) {
+  require not is_visible(spacing)
+  claim what_counts(text + [spacing]) == what_counts(text)
+  claim if spacing != '\n' {
+    what_counts(text + [spacing, '\n'] + rest) == what_counts(text + ['\n'] + rest)
+  }
+
+  one_more_byte(text, spacing)
+  one_more_byte(text, '\n')
+  one_more_byte(text + [spacing], '\n')
+  prove text + [spacing] + ['\n'] == text + [spacing, '\n']
+  if spacing != '\n' { stays_the_same(text + [spacing, '\n'], text + ['\n'], rest) }
+}
+
 // An expected answer. `bytes` has it without the blanks that don't count.
 pub type Answer { bytes: List<u8>, pub readonly text: ProofOnly<List<u8>> }
   claim @bytes == what_counts(@text)

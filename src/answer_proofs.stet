@@ -44,3 +44,39 @@ proof fn fits_in_full(text: [u8], expected: [u8]) {
   claim (without_end_breaks(text) == expected)
     == (fits(text, expected) and text.size >= expected.size)
 }
+
+proof fn ends_are_invisible(text: [u8]) {
+  claim without_end_blanks(text).filter(is_visible) == text.filter(is_visible)
+  claim without_end_breaks(text).filter(is_visible) == text.filter(is_visible)
+
+  if text.size > 0 { ends_are_invisible(text[..text.size - 1]) }
+}
+
+proof fn trimming_keeps_visible(text: [u8]) {
+  claim with_lines_trimmed(text).filter(is_visible) == text.filter(is_visible)
+
+  if text.size > 0 {
+    trimming_keeps_visible(text[..text.size - 1])
+    ends_are_invisible(with_lines_trimmed(text[..text.size - 1]))
+  }
+}
+
+proof fn nothing_to_trim(text: [u8]) {
+  require every i in 1..text.size { not (is_padding(text[i - 1]) and text[i] == '\n') }
+  claim with_lines_trimmed(text) == text
+
+  if text.size > 0 { nothing_to_trim(text[..text.size - 1]) }
+}
+
+proof fn stays_the_same(a: [u8], b: [u8], more: [u8]) {
+  require with_lines_trimmed(a) == with_lines_trimmed(b)
+  claim with_lines_trimmed(a + more) == with_lines_trimmed(b + more)
+
+  if more.last() is some(last) {
+    most = more[..more.size - 1]
+    stays_the_same(a, b, most)
+    one_more_byte(a + most, last)
+    one_more_byte(b + most, last)
+    prove a + most + [last] == a + more and b + most + [last] == b + more
+  }
+}
