@@ -26,6 +26,8 @@
   make it fail.
 - A solution that can't be started, or a process that can't be killed within 30 seconds, ends the
   tool with 2.
+- An answer is only judged once the output has ended. If some process outside the run still holds
+  the solution's output or errors open after 30 seconds, that ends the tool with 2 as well.
 - The solution writes no core files, and can't gain privileges through a set-id program.
 - Resident memory is the peak of the largest process, in the runs at the limit. It's marked "at
   least" if it's only from looks at /proc, and "not seen" if the runs ended before the first look.

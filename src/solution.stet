@@ -11,6 +11,7 @@ import ./runs { Exit, Memory, Outcome }
 import ./strays { Sweeper }
 
 const chunk_bytes = 64 << 10
+const time_to_close = 30s
 
 pub type Solution { program: Text, command: Command, time_limit: Duration, sweeper: Sweeper }
 
@@ -72,7 +73,7 @@ pub fn Solution.run(self, input: Path, answer: Answer, limit: Int) -> Outcome {
       next_sample = Clock.monotonic() + pause
     }
 
-    wait_for_activity(child, [output, errors], pause)
+    wait_for_activity(child.id(), [output, errors], pause)
     checker.add(output.read())
     excerpt.add(errors.read())
   }
@@ -82,9 +83,18 @@ pub fn Solution.run(self, input: Path, answer: Answer, limit: Int) -> Outcome {
   exit = finish(child)
   @sweeper.sweep()
 
-  // Nothing is left that could write, so these end.
-  output.drain(chunk => checker.add(chunk))
-  errors.drain(chunk => excerpt.add(chunk))
+  // Nothing of the run is left to write, but it may have lent its output to some other process.
+  swept = Clock.monotonic()
+  while output.is_open or errors.is_open {
+    if Clock.monotonic() - swept > time_to_close {
+      fail error.other("a process outside the run is holding the solution's output open")
+    }
+
+    wait_for_activity(none, [output, errors], 1ms)
+    checker.add(output.read())
+    excerpt.add(errors.read())
+  }
+
   Outcome { exit, is_answer_right: checker.is_right(), time, memory, errors: excerpt.summary() }
 }
 
@@ -136,8 +146,9 @@ fn finish(child: exec.Child) -> Exit {
   }
 }
 
-fn wait_for_activity(child: exec.Child, pipes: [Pipe], longest: Duration) {
-  var targets: List<exec.Awaited> = [:child(child.id())]
+fn wait_for_activity(child: exec.ChildId?, pipes: [Pipe], longest: Duration) {
+  var targets = List<exec.Awaited>()
+  if child is some(id) { targets.push(:child(id)) }
   for pipe in pipes {
     if pipe.is_open { targets.push(:readable(pipe.conn)) }
   }
@@ -165,12 +176,4 @@ fn Pipe.read(edit self) -> List<u8> {
   }
 
   chunk
-}
-
-fn Pipe.drain(edit self, handle: fn([u8])) {
-  loop {
-    chunk = @read()
-    if chunk.is_empty() { return }
-    handle(chunk)
-  }
 }

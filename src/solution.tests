@@ -55,3 +55,22 @@ test "strays are killed, and children from before the first run aren't" {
 test "a program that can't be started is an error, and not a failed run" {
   expect run_script(Script { runnable: false }) fails error.Error { .. }
 }
+
+// The solution exits at once, but a helper outside the run has its output. That prints the answer,
+// and the rest after a lull.
+fn run_with_late_output(lull: Duration, rest: Str) -> Outcome {
+  Exec.register("helper", Script { steps: [:stdout("42\n"), :sleep(lull), :stdout(rest)] })
+  :started(helper) =
+    exec.start("helper", exec.Start { output: :pipe }) else panic("it's registered")
+  Exec.stream.answer_next(Exec.stream(helper, :output))
+  run_script(Script {})
+}
+
+test "a lull in the output isn't taken for its end" {
+  expect run_with_late_output(1s, "\n").is_answer_right
+  expect not run_with_late_output(29s, "43\n").is_answer_right
+}
+
+test "an output that doesn't end is an error, and not a failed run" {
+  expect run_with_late_output(31s, "\n") fails error.Error { .. }
+}
