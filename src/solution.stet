@@ -1,16 +1,15 @@
 // Runs the solution once, in a fresh process under an address-space limit.
 import error
 import exec
-import net
 import system
 import tasks
-import ./answer { Answer }
+import ./answer { Answer, what_counts }
 import ./excerpt { Excerpt }
 import ./memory { Watcher }
+import ./pipe { Pipe }
 import ./runs { Exit, Memory, Outcome }
 import ./strays { Sweeper }
 
-const chunk_bytes = 64 << 10
 const time_to_close = 30s
 
 pub type Solution { program: Text, command: Command, time_limit: Duration, sweeper: Sweeper }
@@ -44,6 +43,19 @@ pub fn Solution.run(self, input: Path, answer: Answer, limit: Int) -> Outcome {
   claim if succeeds { exec.start.calls.size == 1 }
   claim before exec.start(_, options) { is_confined(options, input, limit) }
 
+  // The answer is right exactly when the standard output, read to its end, matches.
+  claim if succeeds {
+    any Pipe.read(output) returned _ {
+      Exec.stream(of: :output) returned some(output.conn)
+        and not output.is_open
+        and result.is_answer_right == (what_counts(output.received) == what_counts(answer.text))
+    }
+  }
+
+  // Nothing else takes any of that output.
+  claim Pipe.of(stream: :output).calls.size <= 1
+  claim never uses Net.read except [Pipe.read]
+
   // An exit code is the solution's own, from before it was told to stop.
   claim if succeeds and result.exit is :exited(code) { exec.stop returned :exited(code) }
   claim if succeeds and result.exit is :exited(_) { last Exec.has_ended returned true }
@@ -67,13 +79,17 @@ pub fn Solution.run(self, input: Path, answer: Answer, limit: Int) -> Outcome {
 
   // Each round reads only one chunk, so that endless output can't put off the time limit.
   while not Exec.has_ended(child) and Clock.monotonic() - started < @time_limit {
+    invariant checker.output == output.received and checker.answer == answer.text
+    invariant Exec.stream(of: :output) returned some(output.conn)
+    invariant output.is_open or any Pipe.read(seen) returned _ { seen == output }
+
     pause = sampling_pause(Clock.monotonic() - started)
     if Clock.monotonic() >= next_sample {
       watcher.sample()
       next_sample = Clock.monotonic() + pause
     }
 
-    wait_for_activity(child.id(), [output, errors], pause)
+    wait_for_activity([:child(child.id()), output.awaited(), errors.awaited()], pause)
     checker.add(output.read())
     excerpt.add(errors.read())
   }
@@ -86,11 +102,15 @@ pub fn Solution.run(self, input: Path, answer: Answer, limit: Int) -> Outcome {
   // Nothing of the run is left to write, but it may have lent its output to some other process.
   swept = Clock.monotonic()
   while output.is_open or errors.is_open {
+    invariant checker.output == output.received and checker.answer == answer.text
+    invariant Exec.stream(of: :output) returned some(output.conn)
+    invariant output.is_open or any Pipe.read(seen) returned _ { seen == output }
+
     if Clock.monotonic() - swept > time_to_close {
       fail error.other("a process outside the run is holding the solution's output open")
     }
 
-    wait_for_activity(none, [output, errors], 1ms)
+    wait_for_activity([output.awaited(), errors.awaited()], 1ms)
     checker.add(output.read())
     excerpt.add(errors.read())
   }
@@ -146,34 +166,9 @@ fn finish(child: exec.Child) -> Exit {
   }
 }
 
-fn wait_for_activity(child: exec.ChildId?, pipes: [Pipe], longest: Duration) {
-  var targets = List<exec.Awaited>()
-  if child is some(id) { targets.push(:child(id)) }
-  for pipe in pipes {
-    if pipe.is_open { targets.push(:readable(pipe.conn)) }
-  }
-
+fn wait_for_activity(awaited: [exec.Awaited?], longest: Duration) {
+  targets = awaited.filter_map(target => target)
   if tasks.limit_waits(longest, () => Exec.wait_for_any(targets)) is :unknown {
     _ = tasks.sleep(longest)
   }
-}
-
-type Pipe { conn: net.ConnId, is_open: Bool = true }
-
-fn Pipe.of(child: exec.Child, stream: exec.Stream) -> Pipe {
-  Pipe { conn: Exec.stream(child, stream) else panic("the stream is a pipe") }
-}
-
-// Returns what has arrived, which may be nothing. It never waits.
-fn Pipe.read(edit self) -> List<u8> {
-  var chunk = List<u8>()
-  if not @is_open { return chunk }
-  chunk.reserve(chunk_bytes)
-  match Net.read_some(@conn, edit chunk, chunk_bytes) {
-    :ok(_) => {}
-    :closed => @is_open = false
-    :broken => fail error.other("can't read the solution's output")
-  }
-
-  chunk
 }
