@@ -30,6 +30,8 @@ pub data Figure {
 
 pub data Findings { verdict: Verdict, histories: List<History> }
 
+pub data Trial { input: Int, run: Run }
+
 type Step = run(input: Int, limit: Int) | done(Verdict)
 
 // What has to be true of the runs before a limit is given out.
@@ -83,6 +85,14 @@ spec fn is_within_room(histories: [History], room: Int) -> Bool {
   }
 }
 
+spec fn is_full_record(histories: [History]) -> Bool {
+  every input, history in histories {
+    history.runs == attempt.calls.flat_map(call => {
+      if call.result is some(trial) and trial.input == input { [trial.run] } else { [] }
+    })
+  }
+}
+
 // Calls `try_input` with an input and a limit, one run after another, until there's a verdict.
 pub fn measure<E>(
   plan: Plan,
@@ -101,16 +111,29 @@ pub fn measure<E>(
     }
   }
 
+  // Each input's history is exactly the runs that were made of it, in order.
+  claim if succeeds { is_full_record(result.histories) }
+  claim before attempt(input, limit, _) { 0 <= input < inputs and 0 < limit <= plan.room }
+
   var histories = List.filled(inputs, History {})
   loop {
+    invariant is_full_record(histories)
+
     match next_step(plan, histories) {
       :run(input, limit) => {
-        outcome = try_input(input, limit)
-        histories[input].runs.push(Run { limit, outcome })
+        trial = attempt(input, limit, try_input)
+        histories[input].runs.push(trial.run)
       }
       :done(verdict) => return Findings { verdict, histories }
     }
   }
+}
+
+// Claims can't name the calls of a closure, so every run goes through here.
+fn attempt<E>(input: Int, limit: Int, try_input: fn(Int, Int) -> Outcome fails E) -> Trial {
+  claim if succeeds { result.input == input and result.run.limit == limit }
+
+  Trial { input, run: Run { limit, outcome: try_input(input, limit) } }
 }
 
 // Each stage returns none once it has nothing more to ask. They all start again from the histories
