@@ -91,9 +91,8 @@ fn memory_at(history: History, limit: Int) -> List<Memory> {
 }
 
 fn describe_boundary(figure: Figure, plan: Plan, history: History) -> List<Text> {
-  is_fuzzy = figure.always_failed_at < figure.failed_at
   var lines: List<Text> = [
-    if is_fuzzy {
+    if figure.is_fuzzy() {
       width = format_limit(figure.failed_at - figure.always_failed_at)
       "Boundary:         fuzzy. For {width} below the limit it may pass or fail, so leave a margin."
     } else {

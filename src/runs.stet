@@ -69,6 +69,10 @@ pub fn History.highest_failure(self) -> Int {
 // Returns `room` if it hasn't passed with less.
 pub fn History.lowest_pass_above(self, floor: Int, room: Int) -> Int {
   claim result == room or floor < result < room
+  claim result == room or any run in @runs { run.limit == result and run.passed() }
+  claim every run in @runs {
+    run.limit <= floor or run.limit >= result or not run.passed()
+  }
 
   var lowest = room
   for run in @runs {
@@ -81,6 +85,11 @@ pub fn History.lowest_pass_above(self, floor: Int, room: Int) -> Int {
 // Returns the highest limit that's lower than any it passed with, or 0 if it has tried none.
 pub fn History.highest_failure_below_passes(self, room: Int) -> Int {
   claim result == 0 or 0 < result < room
+  claim result == 0 or any run in @runs { run.limit == result and not run.passed() }
+  claim result == 0 or result < @lowest_pass_above(0, room)
+  claim every run in @runs {
+    run.limit <= result or run.limit >= @lowest_pass_above(0, room)
+  }
 
   lowest_pass = @lowest_pass_above(0, room)
   var highest = 0

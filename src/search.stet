@@ -28,6 +28,8 @@ pub data Figure {
   always_failed_at: Int,
 }
 
+pub fn Figure.is_fuzzy(self) -> Bool { @always_failed_at < @failed_at }
+
 pub data Findings { verdict: Verdict, histories: List<History> }
 
 pub data Trial { input: Int, run: Run }
@@ -52,6 +54,49 @@ spec fn is_tight(figure: Figure, plan: Plan, histories: [History]) -> Bool {
     })
 }
 
+// Nothing failed higher up than the hungriest input, and every input was tried where that one did.
+spec fn is_hungriest(figure: Figure, histories: [History]) -> Bool {
+  every history in histories {
+    (figure.failed_at == 0 or history.runs.any(run => run.limit == figure.failed_at))
+      and every run in history.runs { run.passed() or run.limit <= figure.failed_at }
+  }
+}
+
+// It failed repeatedly at the lower edge, never passed there or below, and passed a step above.
+spec fn is_lower_edge(edge: Int, plan: Plan, history: History) -> Bool {
+  (edge == 0 or history.runs.count(run => run.limit == edge and not run.passed()) >= plan.repeats)
+    and history.runs.any(run => run.passed() and run.limit <= edge + plan.step)
+    and every run in history.runs { run.limit > edge or not run.passed() }
+}
+
+// It failed repeatedly at one limit that's at least half of this one.
+spec fn starves_near(limit: Int, plan: Plan, history: History) -> Bool {
+  any near in history.runs {
+    near.limit >= limit / 2
+      and history.runs.count(run => run.limit == near.limit and not run.passed()) >= plan.repeats
+  }
+}
+
+// What has to be true of the hungriest input's runs before its boundary is shown.
+spec fn is_true_boundary(figure: Figure, plan: Plan, history: History) -> Bool {
+  passes_with_room = history.runs.count(run => run.limit == plan.room and run.passed())
+  0 <= figure.always_failed_at <= figure.failed_at
+    and is_lower_edge(figure.always_failed_at, plan, history)
+    and figure.is_fuzzy() == history.runs.any(run => run.passed() and run.limit <= figure.failed_at)
+    and (figure.failed_at == 0 or starves_near(figure.failed_at, plan, history))
+    and history.runs.count(run => run.limit == figure.limit and run.passed()) >= 4 * plan.repeats
+    and (not figure.is_fuzzy()
+      or passes_with_room >= 4 * history.runs.count(run => not run.passed()))
+}
+
+// A failure is only taken for an ordinary bug if it wouldn't repeat, however often it was tried,
+// and the input could pass with about half as much. A fuzzy boundary isn't enough.
+spec fn is_rare_crash(limit: Int, plan: Plan, history: History) -> Bool {
+  history.runs.count(run => run.limit == limit) >= 4 * plan.repeats
+    and not starves_near(limit, plan, history)
+    and history.runs.any(run => run.passed() and run.limit <= limit / 2 + plan.step)
+}
+
 // After each failure, the same input passed with plenty of room.
 spec fn is_checked(history: History, room: Int) -> Bool {
   every i, run in history.runs {
@@ -66,6 +111,8 @@ spec fn is_fair(verdict: Verdict, plan: Plan, histories: [History]) -> Bool {
   match verdict {
     :measured(figure) => is_safe(figure.limit, plan, histories)
       and is_tight(figure, plan, histories)
+      and is_hungriest(figure, histories)
+      and is_true_boundary(figure, plan, histories[figure.hungriest])
       and every history in histories { is_checked(history, plan.room) }
     :broken(input) => 0 <= input < histories.size
       and histories[input].runs.count(run => run.limit == plan.room) >= plan.repeats
@@ -76,6 +123,7 @@ spec fn is_fair(verdict: Verdict, plan: Plan, histories: [History]) -> Bool {
     :erratic(input, limit) => 0 <= input < histories.size
       and histories[input].runs.any(run => run.limit == limit and not run.passed())
       and histories[input].runs.any(run => run.limit <= limit and run.passed())
+      and is_rare_crash(limit, plan, histories[input])
   }
 }
 
