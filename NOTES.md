@@ -7,6 +7,10 @@
   Everything else has to match, and the solution has to exit with 0.
 - **What if a solution starts several processes?** Linux gives each its own address-space limit, so
   the figure is for the largest of them, and not for their sum.
+- **What if `--step` is too large to tell a rare crash from a fuzzy boundary?** A rare failure at the
+  first step or the third can't be compared with runs at half that limit. The solution is called
+  flaky and gets no figure, but the report says that memory may be the cause, and to try a smaller
+  step.
 
 ## Rules that must always hold
 1. A solution that fails even once with plenty of room never gets a memory figure.

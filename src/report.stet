@@ -21,6 +21,12 @@ pub fn render(findings: Findings, plan: Plan, names: [Text]) -> Text {
       "Flaky: {names[input]} sometimes fails with plenty of room, so there's no memory figure.",
       "At {room} it {describe_failures(histories[input], plan.room)}.",
     ]
+    // With a large step, the search may not have been able to try anything that low.
+    :erratic(input, limit) if histories[input].lowest_pass_above(0, plan.room) > limit / 2 => [
+      "Flaky: {names[input]} fails now and then, so there's no memory figure.",
+      "At {format_limit(limit)} it {describe_failures(histories[input], limit)}.",
+      "It wasn't seen to pass with half of that, so memory may be the cause. Try a smaller --step.",
+    ]
     :erratic(input, limit) => [
       "Flaky: {names[input]} sometimes fails with room to spare, so there's no memory figure.",
       "At {format_limit(limit)} it {describe_failures(histories[input], limit)}.",

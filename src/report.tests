@@ -101,3 +101,33 @@ test "a limit that's close to the room comes with a warning" {
 test "a solution's errors can't control the terminal" {
   expect not report_on(_ => Outcome { ..aborting, errors: "\u{1b}[2J" }).contains("\u{1b}")
 }
+
+// Reports on a solution that needs 9 MiB, and crashes on its first run at one limit.
+fn report_on_one_crash(step: Int, unlucky: Int) -> Text {
+  coarse = Plan { ..plan, step }
+  var seen = 0
+  findings = search.measure(coarse, 1, (_, limit) => {
+    if limit == unlucky { seen += 1 }
+    if limit < 9 * mib or (limit == unlucky and seen == 1) { aborting } else { passing }
+  })
+
+  render(findings, coarse, ["a.in"])
+}
+
+test "a crash with twice what it can pass with is taken for an ordinary bug" {
+  expect report_on_one_crash(16 * mib, 32 * mib) == """
+    Flaky: a.in sometimes fails with room to spare, so there's no memory figure.
+    At 32 MiB it failed 1 of 20 runs: killed by SIGABRT ("bad_alloc").
+    It doesn't fail repeatedly even with half of that, so memory is an unlikely cause.
+
+    """
+}
+
+test "memory isn't ruled out if the step was too large to try half of the limit" {
+  expect report_on_one_crash(16 * mib, 16 * mib) == """
+    Flaky: a.in fails now and then, so there's no memory figure.
+    At 16 MiB it failed 1 of 20 runs: killed by SIGABRT ("bad_alloc").
+    It wasn't seen to pass with half of that, so memory may be the cause. Try a smaller --step.
+
+    """
+}
