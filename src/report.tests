@@ -1,3 +1,4 @@
+import random
 import ./runs { Exit }
 
 const mib = 1 << 20
@@ -130,4 +131,55 @@ test "memory isn't ruled out if the step was too large to try half of the limit"
     It wasn't seen to pass with half of that, so memory may be the cause. Try a smaller --step.
 
     """
+}
+
+// An input passes from `need` MiB on, but in the next `spread` MiB only if its luck holds.
+data Appetite { need: Mib, spread: Spread }
+type Mib = Int where 1 <= it <= 17
+type Spread = Int where 0 <= it <= 8
+type Appetites = List<Appetite> where 1 <= it.size <= 3
+data Tried { input: Int, limit: Int, passed: Bool }
+
+// What the report says is compared with the test's own log, and not with the findings.
+test "the report is true of the runs that were made" (appetites: Appetites, seed: u64, step: Mib) {
+  small = Plan { room: 20 * mib, step: (1 + step % 3) * mib, repeats: 2 }
+  names: List<Text> = ["0", "1", "2"]
+  var rng = random.new(seed), log = List<Tried>()
+  findings = search.measure(small, appetites.size, (input, limit) => {
+    expect log.size < 5000  // The search ends.
+    spare = limit / mib - appetites[input].need
+    passed = spare >= appetites[input].spread or (spare >= 0 and rng.chance(0.7))
+    log.push(Tried { input, limit, passed })
+    if passed { passing } else { aborting }
+  })
+
+  report = render(findings, small, names)
+  (_, some(figure)) = report.cut_text("(ulimit -v ") else {
+    // Only a failure with plenty of room, or one that the limit doesn't explain, costs the figure.
+    expect log.any(
+      bad => not bad.passed
+        and (bad.limit == small.room or log.any(good => {
+          good.passed and good.input == bad.input and good.limit <= bad.limit
+        }))
+    )
+    expect report.starts_with("Broken: ") or report.starts_with("Flaky: ")
+    return
+  }
+
+  limit = (figure.cut(')').0.to_int() else panic("it's a number")) << 10
+  expect log.all(run => run.passed or run.limit < limit)
+  for input in 0..appetites.size {
+    expect log.count(run => run.input == input and run.limit == limit) >= 2
+  }
+
+  if log.all(run => run.passed) {
+    expect limit == small.step and report.contains("Hungriest input:  not known")
+    return
+  }
+
+  hungriest = names.find_where(name => report.contains("Hungriest input:  {name}"))
+  below = log.filter(run => run.input == hungriest and run.limit < limit)
+  expect below.any(run => not run.passed and run.limit >= limit - small.step)
+  expect report.contains("Boundary:         sharp") == below.all(run => not run.passed)
+  expect report.contains("Boundary:         fuzzy") == below.any(run => run.passed)
 }
