@@ -42,7 +42,6 @@ pub proof fn visible_bytes_count(text: [u8]) {
 
   trimming_keeps_visible(text)
   ends_are_invisible(with_lines_trimmed(text))
-  ends_are_invisible(without_end_blanks(with_lines_trimmed(text)))
 }
 
 // Every other blank and line break counts too, if no line ends in a blank and the last isn't empty.
@@ -62,10 +61,6 @@ pub proof fn end_spacing_is_ignored(text: [u8], spacing: u8, rest: [u8]) {
     what_counts(text + [spacing, '\n'] + rest) == what_counts(text + ['\n'] + rest)
   }
 
-  one_more_byte(text, spacing)
-  one_more_byte(text, '\n')
-  one_more_byte(text + [spacing], '\n')
-  prove text + [spacing] + ['\n'] == text + [spacing, '\n']
   if spacing != '\n' { stays_the_same(text + [spacing, '\n'], text + ['\n'], rest) }
 }
 
@@ -99,11 +94,7 @@ pub fn Answer.new(expected: [u8]) -> Answer {
 fn drop_end_blanks(edit bytes: List<u8>) {
   claim bytes == without_end_blanks(old bytes)
 
-  while bytes.last() is some(last) and is_blank(last) {
-    invariant without_end_blanks(bytes) == without_end_blanks(old bytes)
-
-    _ = bytes.pop()
-  }
+  while bytes.last() is some(last) and is_blank(last) { _ = bytes.pop() }
 }
 
 // Follows one run's output through an answer.
@@ -126,16 +117,14 @@ pub fn Checker.add(edit self, chunk: [u8]) {
   claim @output == old @output + chunk and @answer == old @answer
 
   for at, byte in chunk {
+    // The counters stand for all the output up to this byte, wherever it was cut into chunks.
     invariant @progress.describes(with_lines_trimmed(@output + chunk[..at]), @expected)
 
     if @progress.is_wrong {
       proof stays_wrong(@output + chunk[..at], chunk[at..], @expected)
-      prove @output + chunk[..at] + chunk[at..] == @output + chunk
       break
     }
 
-    proof one_more_byte(@output + chunk[..at], byte)
-    prove @output + chunk[..at] + [byte] == @output + chunk[..at + 1]
     spec text = with_lines_trimmed(@output + chunk[..at])
     if byte == '\n' {
       @progress.end_line(@expected, proof_only(text))
@@ -151,7 +140,6 @@ pub fn Checker.add(edit self, chunk: [u8]) {
 pub fn Checker.is_right(self) -> Bool {
   claim result == (what_counts(@output) == what_counts(@answer))
 
-  proof fits_in_full(without_end_blanks(with_lines_trimmed(@output)), @expected)
   not @progress.is_wrong and @progress.matched == @expected.size
 }
 

@@ -18,31 +18,12 @@ spec fn Progress.describes(self, text: [u8], expected: [u8]) -> Bool {
     and @do_blanks_match == fits(text, expected)
 }
 
-proof fn one_more_byte(output: [u8], byte: u8) {
-  claim with_lines_trimmed(output + [byte])
-    == if byte == '\n' {
-      without_end_blanks(with_lines_trimmed(output)) + [byte]
-    } else {
-      with_lines_trimmed(output) + [byte]
-    }
-}
-
 // No later output can put a wrong one right, so it needn't be looked at.
 proof fn stays_wrong(output: [u8], more: [u8], expected: [u8]) {
   require not fits(without_end_blanks(with_lines_trimmed(output)), expected)
   claim not fits(without_end_blanks(with_lines_trimmed(output + more)), expected)
 
-  if more.last() is some(last) {
-    stays_wrong(output, more[..more.size - 1], expected)
-    one_more_byte(output + more[..more.size - 1], last)
-    prove output + more[..more.size - 1] + [last] == output + more
-  }
-}
-
-proof fn fits_in_full(text: [u8], expected: [u8]) {
-  require expected.last() != '\n'
-  claim (without_end_breaks(text) == expected)
-    == (fits(text, expected) and text.size >= expected.size)
+  if more.size > 0 { stays_wrong(output, more[..more.size - 1], expected) }
 }
 
 proof fn ends_are_invisible(text: [u8]) {
@@ -72,11 +53,5 @@ proof fn stays_the_same(a: [u8], b: [u8], more: [u8]) {
   require with_lines_trimmed(a) == with_lines_trimmed(b)
   claim with_lines_trimmed(a + more) == with_lines_trimmed(b + more)
 
-  if more.last() is some(last) {
-    most = more[..more.size - 1]
-    stays_the_same(a, b, most)
-    one_more_byte(a + most, last)
-    one_more_byte(b + most, last)
-    prove a + most + [last] == a + more and b + most + [last] == b + more
-  }
+  if more.size > 0 { stays_the_same(a, b, more[..more.size - 1]) }
 }
