@@ -59,21 +59,56 @@ This isn't a sandbox. The solution runs as you, in your working folder, and file
 there. Don't run it as root, who may be able to raise the limit.
 
 ## What's proved
-These are about the runs that the search recorded, whatever the solution does:
-- A run only counts as a pass if it exited with 0 and its answer was judged right.
-- A solution that failed even once with plenty of room gets no figure.
-- Every input passed at least `--repeats` times at the limit, and none failed at it or above it.
-- The hungriest input failed at most a step below the limit, unless the limit is the first step.
-- If there's a figure, each failure was followed by a pass of that input with plenty of room.
-- A solution is only called broken if an input failed all its roomy runs, at least `--repeats` of them.
-  It's only called flaky if an input passed at one limit, and failed at the same or a higher one.
+These hold whatever the solution does. They rely on Stet's library, and on what the system reports.
 
-It's also proved that no run gives a result before the sweep for leftover processes has succeeded.
+**A run**
+- It passes exactly when the solution exited with 0 before it was told to stop, and all of its
+  standard output, read until it closed, matches the answer.
+- Matching ignores blanks (spaces, tabs and CRs) at the ends of lines, and blank lines at the end.
+  Every other byte counts, however the output is cut into pieces.
+- It starts one process, on that input, and asks for the limit as both the soft and the hard one,
+  with no core files and no gain of privileges. The tool never changes its own limits.
+- No run begins until the last one's process was seen to end, and then a look for leftovers found
+  none, running or exited. Only children that the tool had before the first run are spared.
+
+**The search**
+- It uses the `--room`, `--step` and `--repeats` that you gave, and every case that was loaded.
+- Its record is the runs that were really made, each once and in order, under its own input and limit.
+
+**A figure**
+- A solution that failed even once with plenty of room gets none.
+- Every input passed at least `--repeats` times at the limit, and the hungriest four times as often.
+  None failed at it or above it.
+- The hungriest input failed at most a step below the limit, unless the limit is the first step. No
+  input failed higher up than that, and each was tried there.
+- Each failure was followed by a pass of that input with plenty of room.
+- The boundary is sharp exactly when the hungriest input never passed at or below its highest failure.
+  If it's fuzzy, that input has four roomy passes for each failure.
+- That input never passed at or below the lower edge, and passed at most a step above it. Unless that
+  edge is 0, it failed there at least `--repeats` times.
+- If anything failed, that input failed `--repeats` times at one limit that's at least half of its
+  highest failing one.
+
+**No figure**
+- A solution is only called broken if an input failed all its roomy runs, at least `--repeats` of them.
+- It's only called flaky if an input both passed and failed with plenty of room, or had a rare crash.
+  That means that the input failed at a limit where it ran at least four times `--repeats`, and passed
+  with no more than half of that plus a step. And at no limit from that half up did it fail
+  `--repeats` times.
 
 ## What's only tested
-- Judging an answer, which is compared with a plain version of the rule.
-- That the search records each run and comes to an end, the rules for a fuzzy boundary and for rare
-  crashes, and the report's words and numbers.
-- Everything that involves the kernel: that the limit binds the solution alone, the time limit, the
-  figures from /proc, and that the sweep leaves nothing alive. The scripts in test/, which need a C
-  compiler, try real programs that abort, hang, lie, leave daemons and kill their parent.
+- That the tool comes to a verdict at all: that the search ends, and that it doesn't give up with
+  exit code 2 for no reason.
+- Finding the cases, reading each NAME.out as the answer to its NAME.in, and passing on the solution's
+  command.
+- The report's words and numbers, and the exit code. The proofs stop at the findings that the report
+  is made from. Reports on generated solutions are compared with a separate log of their runs.
+- How often luck misleads the search, which is tried on simulated solutions.
+- Everything that the kernel has to do: that the limit binds the solution alone, that no core file is
+  written, the time limit, the figures from /proc, and that a look for leftovers sees them all. The
+  scripts in test/, which need a C compiler, try real programs that abort, hang, lie, leave daemons,
+  kill their parent and lend out their output.
+- A process that can't be killed, and a `--room` above the shell's hard limit, on a simulated system.
+
+No test runs a real set-id program. test/confine.sh looks for the kernel's flag that disarms them, but
+that only shows something when it's run by hand, since `stet test` sets the flag itself.

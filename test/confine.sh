@@ -14,6 +14,9 @@ expect_text 'killed by SIGABRT'
 [ -z "$(compgen -G 'core*')" ] || fail "a crash left a core file"
 
 # With this flag, the kernel ignores the set-id bits of whatever the solution or its children run.
+# `stet test` has already set it for its scripts, so this can only fail when it's run by hand:
+#   cd "$(mktemp -d)" && PROGRAM=PROJECT/out/memlimit PROJECT/test/confine.sh
+# In the gate, it's the claim on `Solution.run` that sees whether the tool asks for it.
 add_case a '' 1
 expect_exit 0 "${briefly[@]}" sh -c 'sed -n "s/^NoNewPrivs:\s*//p" /proc/self/status; true'
 
