@@ -62,12 +62,12 @@ there. Don't run it as root, who may be able to raise the limit.
 These hold whatever the solution does. They rely on Stet's library, and on what the system reports.
 
 **A run**
-- It passes exactly when the solution exited with 0 before it was told to stop, and all of its
-  standard output, read until it closed, matches the answer.
+- It only passes if the solution exited with 0 before it was told to stop, and its answer is right.
+- The answer is right exactly when all of its standard output, read until it closed, matches.
 - Matching ignores blanks (spaces, tabs and CRs) at the ends of lines, and blank lines at the end.
   Every other byte counts, however the output is cut into pieces.
 - It starts one process, on that input, and asks for the limit as both the soft and the hard one,
-  with no core files and no gain of privileges. The tool never changes its own limits.
+  with no core files and no gain of privileges. The tool never changes its own memory limit.
 - No run begins until the last one's process was seen to end, and then a look for leftovers found
   none, running or exited. Only children that the tool had before the first run are spared.
 
@@ -99,6 +99,7 @@ These hold whatever the solution does. They rely on Stet's library, and on what 
 ## What's only tested
 - That the tool comes to a verdict at all: that the search ends, and that it doesn't give up with
   exit code 2 for no reason.
+- That a solution which exits in time isn't taken for one that hung.
 - Finding the cases, reading each NAME.out as the answer to its NAME.in, and passing on the solution's
   command.
 - The report's words and numbers, and the exit code. The proofs stop at the findings that the report

@@ -18,6 +18,13 @@ pub fn Sweeper.new() -> Sweeper {
   // Without this, what a run leaves would go to init, where no look would find it.
   claim if succeeds { Exec.adopt_orphans returned :done }
 
+  // The only processes that it spares are ones that were already there.
+  claim if succeeds {
+    last Exec.adopted returned :ok(running)
+      and last Exec.unreaped returned :ok(exited)
+      and result.bystanders == running + exited
+  }
+
   if Exec.adopt_orphans() is :failed(cause) {
     fail error.other("can't keep track of the solution's processes: {cause}")
   }
