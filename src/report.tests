@@ -35,6 +35,11 @@ test "a sharp boundary" {
     """
 }
 
+test "the limit isn't rounded down to one where it fails" {
+  report = report_on(limit => if limit >= 4544 << 10 { passing } else { aborting })
+  expect report.lines()[0] == "Smallest limit:   4.5 MiB (ulimit -v 4544)"
+}
+
 test "inputs that need the same are called a tie" {
   report = report_on(limit => if limit >= mib { passing } else { aborting })
   expect report.contains("Hungriest input:  small.in (tied with 1 other)\n")
