@@ -1,4 +1,5 @@
 import random
+import settings
 import ./runs { Exit }
 
 const mib = 1 << 20
@@ -38,6 +39,21 @@ test "a sharp boundary" {
 test "the limit isn't rounded down to one where it fails" {
   report = report_on(limit => if limit >= 4544 << 10 { passing } else { aborting })
   expect report.lines()[0] == "Smallest limit:   4.5 MiB (ulimit -v 4544)"
+}
+
+type Pages = Int where 1 <= it <= 4096
+type Doublings = Int where 0 <= it <= 28
+
+test "either figure for the limit is enough, and wastes little" (pages: Pages, scale: Doublings) {
+  need = (pages * 4096) << scale
+  exact = Plan { room: 1 << 53, step: 4096, repeats: 2 }
+  findings = search.measure(exact, 1, (_, limit) => if limit >= need { passing } else { aborting })
+  headline = render(findings, exact, ["a.in"]).lines()[0].trim_prefix("Smallest limit:")
+  (size, ulimit) = headline.cut_text(" (ulimit -v ")
+  expect ulimit == "{need >> 10})"
+
+  shown = settings.SizeBase.binary.parse_size(size.trim()) else panic("it's a size")
+  expect need <= shown <= need + mib / 10
 }
 
 test "inputs that need the same are called a tie" {
