@@ -26,6 +26,7 @@
 - A NAME.in with no NAME.out is an error. Other files in the folder are ignored.
 - An input has to be a regular file, or a link to one.
 - Sizes count in 1,024s and have to be multiples of 4K. `--repeats` is at least 2.
+- The limit is exact in the report's `ulimit -v`, and beside that it's rounded up to a tenth of a MiB.
 - A run ends when the solution's first process does. Whatever it left running is killed, and doesn't
   make it fail.
 - A solution that can't be started, or a process that can't be killed within 30 seconds, ends the

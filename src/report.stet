@@ -4,7 +4,7 @@ import unicode
 import unix
 import ./runs { History, Memory, Outcome }
 import ./search { Figure, Findings, Plan }
-import ./sizes { format_limit, format_rounded }
+import ./sizes { format_limit, format_limit_briefly, format_usage }
 
 // `names` has the name of each input.
 pub fn render(findings: Findings, plan: Plan, names: [Text]) -> Text {
@@ -47,7 +47,9 @@ pub fn describe_run(name: Str, limit: Int, outcome: Outcome) -> Text {
 
 fn render_figure(figure: Figure, plan: Plan, histories: [History], names: [Text]) -> Text {
   limit = figure.limit
-  var lines: List<Text> = ["Smallest limit:   {format_rounded(limit)} (ulimit -v {limit >> 10})"]
+  var lines: List<Text> = [
+    "Smallest limit:   {format_limit_briefly(limit)} (ulimit -v {limit >> 10})",
+  ]
   lines.push(
     if figure.failed_at == 0 {
       "Hungriest input:  not known, since none failed. Try a smaller --step."
@@ -76,7 +78,7 @@ fn describe_ties(figure: Figure, histories: [History]) -> Text {
 fn describe_memory(runs: [Memory]) -> List<Text> {
   var lines: List<Text> = ["Resident memory:  {format_resident(runs)}"]
   if runs.max_by(run => run.resident_together) is some(run) and run.processes > 1 {
-    together = format_rounded(run.resident_together)
+    together = format_usage(run.resident_together)
     lines.push(
       "  That's its largest process. It ran up to {run.processes} at once, with up to {together} seen in all."
     )
@@ -89,7 +91,7 @@ fn describe_memory(runs: [Memory]) -> List<Text> {
 fn format_resident(runs: [Memory]) -> Text {
   largest = runs.max_by(run => run.resident) else panic("every input ran at the limit")
   if largest.resident == 0 { return "not seen" }
-  "{if largest.has_final_peak { "" } else { "at least " }}{format_rounded(largest.resident)}"
+  "{if largest.has_final_peak { "" } else { "at least " }}{format_usage(largest.resident)}"
 }
 
 fn memory_at(history: History, limit: Int) -> List<Memory> {

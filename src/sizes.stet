@@ -19,14 +19,22 @@ pub Limit is Shown, FromText {
   }
 }
 
-// A limit is never rounded, since a little less may fail.
+// A limit is never rounded down, since a little less may fail. This gives it exactly.
 pub fn format_limit(bytes: Int) -> Text {
   if bytes % (1 << 30) == 0 { return "{bytes >> 30} GiB" }
   if bytes % (1 << 20) == 0 { return "{bytes >> 20} MiB" }
   "{bytes >> 10} KiB"
 }
 
-pub fn format_rounded(bytes: Int) -> Text { printf.format_size(bytes, :binary) }
+// Rounds up to a tenth of a MiB, to be read at a glance.
+pub fn format_limit_briefly(bytes: Int) -> Text {
+  if bytes < 1 << 20 { return format_limit(bytes) }
+  tenths = (bytes.ceil_div(1024) * 10).ceil_div(1024)
+  "{tenths / 10}.{tenths % 10} MiB"
+}
+
+// Memory that was seen in use. It may be rounded down, so it won't do for a limit.
+pub fn format_usage(bytes: Int) -> Text { printf.format_size(bytes, :binary) }
 
 expect Limit.read("1.5g") == Limit { bytes: 1536 << 20 }
 expect Limit.read(each("0", "1000", "6K", "-4K", "lots")) is none
