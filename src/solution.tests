@@ -56,13 +56,17 @@ test "a program that can't be started is an error, and not a failed run" {
   expect run_script(Script { runnable: false }) fails error.Error { .. }
 }
 
-// The solution exits at once, but a helper outside the run has its output. That prints the answer,
-// and the rest after a lull.
-fn run_with_late_output(lull: Duration, rest: Str) -> Outcome {
+// A helper outside the next run has its output. That prints the answer, and the rest after a lull.
+fn lend_output(lull: Duration, rest: Str) -> exec.Child {
   Exec.register("helper", Script { steps: [:stdout("42\n"), :sleep(lull), :stdout(rest)] })
   :started(helper) =
     exec.start("helper", exec.Start { output: :pipe }) else panic("it's registered")
   Exec.stream.answer_next(Exec.stream(helper, :output))
+  helper
+}
+
+fn run_with_late_output(lull: Duration, rest: Str) -> Outcome {
+  _helper = lend_output(lull, rest)
   run_script(Script {})
 }
 
@@ -73,4 +77,41 @@ test "a lull in the output isn't taken for its end" {
 
 test "an output that doesn't end is an error, and not a failed run" {
   expect run_with_late_output(31s, "\n") fails error.Error { .. }
+}
+
+// Just before one of its readings, time passes in which nothing gets done.
+shared type PausingClock { readings: Int = 0, pause_at: Int = 0, pause: Duration = 0s }
+
+PausingClock is Clock {
+  forward now
+
+  fn monotonic(edit self) -> MonotonicTime { Clock.monotonic() + @time_lost() }
+  fn monotonic_micros(edit self) -> Int { Clock.monotonic_micros() + @time_lost().micros() }
+}
+
+fn PausingClock.time_lost(edit self) -> Duration {
+  @readings += 1
+  if @readings > @pause_at { @pause } else { 0s }
+}
+
+// This run has to wait for the solution, then for a stray to die, and then for its output to end.
+fn run_with_every_wait(script: Script) -> Outcome {
+  Exec.register("./solve", script)
+  solution = Solution("./solve", [], 1s)
+  Exec.orphans.push(Orphan { pid: 7002, is_running: true })
+  _helper = lend_output(8ms, "\n")
+  solution.run("a.in", Answer("42\n"), 1 << 20)
+}
+
+test "a pause of the tool, however long and wherever it comes, doesn't change how a run ends"
+    with Clock = PausingClock {} {
+  Clock.pause_at = each(0..100)
+  Clock.pause = each(500ms, 2s, 1m, 24h)
+  if each(true, false) {
+    outcome = run_with_every_wait(Script { steps: [:sleep(2ms)] })
+    expect outcome.exit == :exited(0) and outcome.is_answer_right and outcome.time < 110ms
+    expect Clock.readings <= 100  // So every moment of the run is tried.
+  } else {
+    expect run_with_every_wait(Script { steps: [:sleep(2s)] }).exit == :timed_out
+  }
 }
