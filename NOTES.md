@@ -29,6 +29,8 @@
 - The limit is exact in the report's `ulimit -v`, and beside that it's rounded up to a tenth of a MiB.
 - A run ends when the solution's first process does. Whatever it left running is killed, and doesn't
   make it fail.
+- While the tool is suspended, as by Ctrl-Z, the solution runs on but its time isn't counted. Each
+  pause costs that run at most a tenth of `--timeout`, or 10 ms if that's more.
 - A solution that can't be started, or a process that can't be killed within 30 seconds, ends the
   tool with 2.
 - An answer is only judged once the output has ended. If some process outside the run still holds

@@ -6,5 +6,7 @@ limits src/main.stet
   may read anything
   may run anything
   only src/solution may use exec.any_program
+  // A time limit that read the clock itself would run on while the tool is suspended.
+  only src/timer may use Clock
   // The tool never limits itself.
   nobody may use ProcessControl

@@ -9,6 +9,7 @@ import ./memory { Watcher }
 import ./pipe { Pipe }
 import ./runs { Exit, Memory, Outcome }
 import ./strays { Sweeper }
+import ./timer { Timer, longest_wait }
 
 const time_to_close = 30s
 
@@ -72,41 +73,44 @@ pub fn Solution.run(self, input: Path, answer: Answer, limit: Int) -> Outcome {
   }
 
   child = @start(input, limit)
-  started = Clock.monotonic()
+  var running = Timer(@time_limit)
   var output = Pipe.of(child, :output), checker = answer.checker()
   var errors = Pipe.of(child, :error), excerpt = Excerpt()
-  var watcher = Watcher(Exec.pid(child)), next_sample = started
+  var watcher = Watcher(Exec.pid(child)), next_sample = 0s
 
   // Each round reads only one chunk, so that endless output can't put off the time limit.
-  while not Exec.has_ended(child) and Clock.monotonic() - started < @time_limit {
+  while not Exec.has_ended(child) and not running.has_run_out() {
     invariant checker.output == output.received and checker.answer == answer.text
     invariant Exec.stream(of: :output) returned some(output.conn)
     invariant output.is_open or any Pipe.read(seen) returned _ { seen == output }
 
-    pause = sampling_pause(Clock.monotonic() - started)
-    if Clock.monotonic() >= next_sample {
+    pause = sampling_pause(running.elapsed)
+    if running.elapsed >= next_sample {
       watcher.sample()
-      next_sample = Clock.monotonic() + pause
+      running.update()
+      next_sample = running.elapsed + pause
     }
 
     wait_for_activity([:child(child.id()), output.awaited(), errors.awaited()], pause)
     checker.add(output.read())
     excerpt.add(errors.read())
+    running.update()
   }
 
-  time = Clock.monotonic() - started
+  time = running.elapsed
   memory = add_final_peak(watcher.seen, child)
   exit = finish(child)
   @sweeper.sweep()
 
   // Nothing of the run is left to write, but it may have lent its output to some other process.
-  swept = Clock.monotonic()
+  var closing = Timer(time_to_close)
   while output.is_open or errors.is_open {
     invariant checker.output == output.received and checker.answer == answer.text
     invariant Exec.stream(of: :output) returned some(output.conn)
     invariant output.is_open or any Pipe.read(seen) returned _ { seen == output }
 
-    if Clock.monotonic() - swept > time_to_close {
+    closing.update()
+    if closing.has_run_out() {
       fail error.other("a process outside the run is holding the solution's output open")
     }
 
@@ -141,7 +145,7 @@ fn Solution.start(self, input: Path, limit: Int) -> exec.Child {
 }
 
 // Short runs get frequent looks, and long ones aren't slowed by them.
-fn sampling_pause(elapsed: Duration) -> Duration { (elapsed / 10).clamp(200us, 10ms) }
+fn sampling_pause(elapsed: Duration) -> Duration { (elapsed / 10).clamp(200us, longest_wait) }
 
 // /proc has nothing to say once a process has exited, so the last moments are missed. The kernel
 // keeps the true peak, but can only tell it apart from this program's own if it's higher.

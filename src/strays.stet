@@ -5,6 +5,7 @@
 import error
 import exec
 import tasks
+import ./timer { Timer }
 
 // A process that has been killed can take a while to give back a lot of memory.
 const time_to_die = 30s
@@ -55,12 +56,13 @@ pub fn Sweeper.sweep(self) {
   // No bystander is killed.
   claim before Exec.take_adopted(pid) { not @bystanders.has(pid) }
 
-  deadline = Clock.monotonic() + time_to_die
+  var dying = Timer(time_to_die)
   loop {
     // Each one that dies may hand over children of its own, so look again after every round.
     strays = list_children().filter(pid => not @bystanders.has(pid))
     if strays.is_empty() { return }
-    if Clock.monotonic() > deadline {
+    dying.update()
+    if dying.has_run_out() {
       fail error.other("the solution left a process that can't be killed: {strays[0]}")
     }
 

@@ -2,12 +2,12 @@ import exec { FakeExec, Orphan, Scripts }
 
 with Exec, Scripts = FakeExec.new()
 
-// The sweep finds a process at its first look, and again after this long. Then it's gone.
+// The sweep finds a process every second, and last after this long. Then it's gone.
 fn sweep_stubborn(lifetime: Duration) {
   sweeper = Sweeper()
   started = Clock.monotonic()
   Clock.monotonic.answer_next(started)
-  for elapsed in [0s, lifetime] {
+  for elapsed in List.filled_by(30, seconds => 1s * seconds) + [lifetime] {
     Exec.adopted.answer_next(:ok([7002]))
     Clock.monotonic.answer_next(started + elapsed)
   }
