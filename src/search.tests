@@ -45,6 +45,12 @@ test "the input that took the most with room is tried first, which spares the ot
   expect findings.histories[..49].all(history => history.runs.size == 11)
 }
 
+test "inputs that grow one after another aren't each bisected in turn" {
+  findings = measure_needs(usual, List.filled_by(100, input => (input + 1) * mib))
+  expect findings.figure().limit == 100 * mib
+  expect findings.run_count() < 1500
+}
+
 type Small = Int where 1 <= it <= 200
 
 test "agrees with trying every limit in turn" (first: Small, rest: List<Small>, step: Small) {
