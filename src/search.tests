@@ -51,6 +51,25 @@ test "inputs that grow one after another aren't each bisected in turn" {
   expect findings.run_count() < 1500
 }
 
+// The needs rise or fall in groups. What's seen with room says nothing about them, or misleads.
+test "the runs grow no faster than the inputs, in whatever order their needs come" {
+  inputs = each(12, 27, 48)
+  group = each(2, 5, 16, 48)
+  is_falling = each(false, true)
+  is_misleading = each(false, true)
+  var needs = List.filled_by(inputs, input => (input % group + 1) * mib)
+  if is_falling { needs.reverse() }
+  findings = measure(usual, inputs, (input, limit) => {
+    address_space = if is_misleading { usual.room - needs[input] } else { 0 }
+    Outcome { ..outcome_of(limit >= needs[input]), memory: Memory { address_space } }
+  })
+
+  expect findings.figure().limit == needs.max()
+
+  // An input takes 11 runs or so, and a bisection about 30.
+  expect findings.run_count() <= 14 * inputs + 8 * 30
+}
+
 type Small = Int where 1 <= it <= 200
 
 test "agrees with trying every limit in turn" (first: Small, rest: List<Small>, step: Small) {
