@@ -202,6 +202,7 @@ fn next_step(plan: Plan, histories: [History]) -> Step {
     return :run(hungriest, probe)
   }
 
+  if input_to_try(histories, limit) is some(input) { return :run(input, limit) }
   if input_to_confirm(plan, histories, limit) is some(input) { return :run(input, limit) }
   if history.passes_at(limit) < doubt_factor * plan.repeats { return :run(hungriest, limit) }
 
@@ -241,6 +242,16 @@ fn input_to_run_with_room(plan: Plan, histories: [History]) -> Int? {
       history.wavers() and history.passes_at(plan.room) < doubt_factor * failures
     })
 }
+
+// Finds an input that has yet to pass at this limit. Each one that fails starts a new bisection,
+// and inputs are often numbered from small to large, so they're taken in a scattered order.
+fn input_to_try(histories: [History], limit: Int) -> Int? {
+  inputs = List.filled_by(histories.size, input => input)
+  inputs.filter(input => histories[input].passes_at(limit) == 0).max_by(scatter)
+}
+
+// Fibonacci hashing, which spreads any range of numbers evenly.
+fn scatter(input: Int) -> u32 { u32.wrap(input) *% 0x9e37_79b9 }
 
 // Finds an input that hasn't passed often enough at this limit. Every input gets one run before any
 // gets the rest, so that one that always fails is found early.
