@@ -34,6 +34,14 @@ test "a wrong answer is broken, though it exits with 0" {
   })
 }
 
+test "--timeout is how long a run may take" {
+  with_solution(Script { steps: [:sleep(500ms), :stdout("42\n")] }, () => {
+    briefly = "--cases cases --room 1G --step 1G --repeats 2"
+    expect run_command("{briefly} --timeout 520ms solve").exit_code == 0
+    expect run_command("{briefly} --timeout 480ms solve").stdout.contains("2 runs: ran out of time")
+  })
+}
+
 test "--verbose prints each run" {
   with_solution(right, () => {
     lines = run_command("--cases cases -v --room 2M --step 1M --repeats 2 solve").stderr.lines()

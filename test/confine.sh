@@ -20,6 +20,10 @@ expect_text 'killed by SIGABRT'
 add_case a '' 1
 expect_exit 0 "${briefly[@]}" sh -c 'sed -n "s/^NoNewPrivs:\s*//p" /proc/self/status; true'
 
+# Confining it doesn't cost it the teacher's variables, which it may need to find its libraries.
+add_case a '' course
+PYTHONPATH=course expect_exit 0 "${briefly[@]}" sh -c 'echo "$PYTHONPATH"'
+
 # Nobody writes to this pipe, so even opening it would hang.
 mkfifo cases/b.in
 echo 1 > cases/b.out
