@@ -11,11 +11,26 @@
   first step or the third can't be compared with runs at half that limit. The solution is called
   flaky and gets no figure, but the report says that memory may be the cause, and to try a smaller
   step.
+- **Should the limits above the figure be searched too?** More room can make a solution fail. A C
+  program with one extra thread and 80 MiB of data passes with 90.5 MiB, but never with 140 or 150,
+  where the C library reserves more for the thread. The figure is 90.5 MiB, and the report doesn't
+  warn of the rest. The alternative is to try some margins above the figure, and report any that fail.
+- **Are five repeats enough?** With them, a solution that crashes in 3% of its runs got a figure in 39
+  of 100 searches. One that needs 50 MiB in a tenth of its runs, and 10 MiB otherwise, got 16 MiB or
+  less in 11 of 30, and was called flaky in the rest. A higher default would catch more, but be slower.
+- **Is one run enough to call a tie?** An input that isn't the hungriest may be tried just once a step
+  below the limit. So a stray crash there makes it tied, and at a fuzzy boundary luck can decide which
+  of two close inputs is named. The alternative is to repeat those runs.
+- **Should each run start from the same files?** Runs share the working folder, and each opens its
+  input afresh. A solution that caches its answer in a file gets too low a figure, and editing an
+  input during a search can make a solution flaky. The alternative is a fresh folder for each run, and
+  a copy of the inputs, but a solution couldn't then use files by their relative paths.
 
 ## Rules that must always hold
 1. A solution that fails even once with plenty of room never gets a memory figure.
 2. A run only counts as surviving if its answer is right.
-3. Every input passed repeatedly at the limit that I'm given, and none failed at it or above it.
+3. Every input passed repeatedly at the limit that I'm given, and no run that was made at it or above
+   it failed.
 4. The limit that I'm given is no larger than it has to be: an input failed one step below it.
 5. Memory isn't blamed for a failure until the same input has passed again with plenty of room.
 6. The limit binds only the solution.
@@ -30,7 +45,8 @@
 - A run ends when the solution's first process does. Whatever it left running is killed, and doesn't
   make it fail.
 - While the tool is suspended, as by Ctrl-Z, the solution runs on but its time isn't counted. Each
-  pause costs that run at most a tenth of `--timeout`, or 10 ms if that's more.
+  pause costs that run at most a tenth of `--timeout`, or 10 ms if that's more. So a run that's too
+  slow can pass, if it ends during a pause.
 - A solution that can't be started, or a process that can't be killed within 30 seconds, ends the
   tool with 2.
 - An answer is only judged once the output has ended. If some process outside the run still holds

@@ -53,13 +53,18 @@ broken or flaky, and 2 if it couldn't do the job.
 
 The limit is on address space (`ulimit -v`), for each process separately. That can be far above the
 resident memory: Go and Java reserve hundreds of MiB that they never touch. The runs are a sample, so
-a rare bug can go unseen, or pass for a fuzzy boundary if it strikes near one. Leave some margin.
+a rare bug can go unseen, or pass for a fuzzy boundary if it strikes at up to twice what's needed.
+
+Leave some margin, and then try the limit that you chose, by giving it as both `--room` and `--step`.
+Few limits above the figure are tried, and a program with threads can fail with more room, because
+its runtime then reserves more.
 
 This isn't a sandbox. The solution runs as you, in your working folder, and files that it writes stay
 there. Don't run it as root, who may be able to raise the limit.
 
 ## What's proved
 These hold whatever the solution does. They rely on Stet's library, and on what the system reports.
+They're about the runs that were made, and don't promise that another run will go the same way.
 
 **A run**
 - It only passes if the solution exited with 0 before it was told to stop, and its answer is right.
@@ -78,9 +83,9 @@ These hold whatever the solution does. They rely on Stet's library, and on what 
 **A figure**
 - A solution that failed even once with plenty of room gets none.
 - Every input passed at least `--repeats` times at the limit, and the hungriest four times as often.
-  None failed at it or above it.
+  No run at that limit or a higher one failed.
 - The hungriest input failed at most a step below the limit, unless the limit is the first step. No
-  input failed higher up than that, and each was tried there.
+  input failed higher up than that, and each was tried there at least once.
 - Each failure was followed by a pass of that input with plenty of room.
 - The boundary is sharp exactly when the hungriest input never passed at or below its highest failure.
   If it's fuzzy, that input has four roomy passes for each failure.
@@ -99,11 +104,13 @@ These hold whatever the solution does. They rely on Stet's library, and on what 
 ## What's only tested
 - That the tool comes to a verdict at all: that the search ends, and that it doesn't give up with
   exit code 2 for no reason.
-- That a solution which exits in time isn't taken for one that hung.
+- That a solution which exits in time isn't taken for one that hung, even if you suspend the tool.
+- That the number of runs grows in step with the number of inputs.
 - Finding the cases, reading each NAME.out as the answer to its NAME.in, and passing on the solution's
   command.
 - The report's words and numbers, and the exit code. The proofs stop at the findings that the report
-  is made from. Reports on generated solutions are compared with a separate log of their runs.
+  is made from. Reports on generated solutions are compared with a separate log of their runs, and
+  the limit is read back to see that it wasn't rounded down.
 - How often luck misleads the search, which is tried on simulated solutions.
 - Everything that the kernel has to do: that the limit binds the solution alone, that no core file is
   written, the time limit, the figures from /proc, and that a look for leftovers sees them all. The
