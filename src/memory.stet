@@ -42,10 +42,16 @@ fn read_status(pid: Int) -> Status? { parse_status(try read_live_file("/proc/{pi
 fn parse_status(text: [u8]) -> Status? {
   Status {
     parent: try number_after(text, "\nPPid:"),
-    resident: (try number_after(text, "\nVmRSS:")) * 1024,
-    peak_resident: (try number_after(text, "\nVmHWM:")) * 1024,
-    peak_address_space: (try number_after(text, "\nVmPeak:")) * 1024,
+    resident: try size_after(text, "\nVmRSS:"),
+    peak_resident: try size_after(text, "\nVmHWM:"),
+    peak_address_space: try size_after(text, "\nVmPeak:"),
   }
+}
+
+// The file counts in KiB. Returns bytes, or none if no address space could hold that many.
+fn size_after(text: [u8], label: Str) -> Size? {
+  kib = try number_after(text, label)
+  Size.of(try kib.checked_mul(1024))
 }
 
 fn number_after(text: [u8], label: Str) -> Int? {

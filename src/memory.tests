@@ -37,3 +37,5 @@ test "keeps the peak once the process has shrunk, exited or gone" {
   watcher.sample()
   expect watcher.seen.resident == 800 << 10
 }
+
+expect parse_status("\nPPid:0\nVmPeak:23372036854775807\nVmHWM:8\nVmRSS:0") is none
