@@ -12,9 +12,9 @@
   flaky and gets no figure, but the report says that memory may be the cause, and to try a smaller
   step.
 - **Should the limits above the figure be searched too?** More room can make a solution fail. A C
-  program with one extra thread and 80 MiB of data passes with 90.5 MiB, but never with 140 or 150,
-  where the C library reserves more for the thread. The figure is 90.5 MiB, and the report doesn't
-  warn of the rest. The alternative is to try some margins above the figure, and report any that fail.
+  program with one extra thread and 80 MiB of data gets a figure of 90.5 MiB, but always fails with
+  140 or 150, where the C library reserves more for the thread. The report doesn't warn of that. The
+  alternative is to try some margins above the figure, and report any that fail.
 - **Are five repeats enough?** With them, a solution that crashes in 3% of its runs got a figure in 39
   of 100 searches. One that needs 50 MiB in a tenth of its runs, and 10 MiB otherwise, got 16 MiB or
   less in 11 of 30, and was called flaky in the rest. A higher default would catch more, but be slower.
