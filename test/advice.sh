@@ -1,0 +1,40 @@
+#!/bin/bash
+# A failure with plenty of room comes with advice that can help.
+set -eu
+here=$(dirname "$0")
+. "$here/common.sh"
+add_case a hi hi
+
+broken="Broken: a.in fails with plenty of room, so there's no memory figure."
+flaky="Flaky: a.in sometimes fails with plenty of room, so there's no memory figure."
+more_time='If it may really need more time, raise --timeout.'
+more_stack='If it recurses deeply, it may have run out of stack. Raise that with ulimit -s.'
+more_room='If it may really need more than 4 GiB of address space, raise --room.'
+
+expect_lines() {
+  printf '%s\n' "$@" | diff - out || fail "expected another report"
+}
+
+expect_exit 1 --repeats 2 --timeout 200ms sh -c 'cat; sleep 3'
+expect_lines "$broken" 'At 4 GiB it failed 2 of 2 runs: ran out of time.' "$more_time" "$more_room"
+
+expect_exit 1 --repeats 2 sh -c 'kill -SEGV $$'
+expect_lines "$broken" 'At 4 GiB it failed 2 of 2 runs: killed by SIGSEGV.' "$more_stack" "$more_room"
+
+expect_exit 1 --repeats 2 --timeout 2s sh -c 'cat; if [ -e seen ]; then sleep 8; fi; touch seen'
+expect_lines "$flaky" 'At 4 GiB it failed 1 of 2 runs: ran out of time.' "$more_time"
+
+# It goes by the failure that's quoted, which is the last.
+rm seen
+expect_exit 1 --repeats 2 sh -c 'if [ -e seen ]; then exit 3; fi; touch seen; kill -SEGV $$'
+expect_lines "$broken" 'At 4 GiB it failed 2 of 2 runs: exit code 3.' "$more_room"
+
+# The solution gets this shell's stack limit, so the advice works.
+cc -O0 -o deep "$here/deep.c"
+add_case a 1000000 1000000
+ulimit -S -s 8192
+expect_exit 1 --repeats 2 ./deep
+expect_text "$more_stack"
+ulimit -S -s $((128 * 1024))
+expect_exit 0 --repeats 2 --step 128M ./deep
+expect_limit_between $((128 * 1024)) $((128 * 1024))
