@@ -204,3 +204,57 @@ test "the report is true of the runs that were made" (appetites: Appetites, seed
   expect report.contains("Boundary:         sharp") == below.all(run => not run.passed)
   expect report.contains("Boundary:         fuzzy") == below.any(run => run.passed)
 }
+
+// What a solution prints may name a failure other than the one that it had.
+const mishaps: List<Outcome> = [
+  Outcome { exit: :timed_out, is_answer_right: true },
+  Outcome { exit: :timed_out, is_answer_right: false, errors: "killed by SIGSEGV" },
+  Outcome { exit: :killed(11), is_answer_right: false, errors: "ran out of time" },
+  Outcome { exit: :killed(7), is_answer_right: false },
+  Outcome { exit: :exited(11), is_answer_right: false },
+  Outcome { exit: :exited(139), is_answer_right: false, errors: "killed by SIGSEGV" },
+  Outcome { exit: :exited(0), is_answer_right: false, errors: "ran out of time" },
+]
+
+// Reports on a solution that needs 2 MiB, and also fails by chance. Each failure is of any kind.
+fn report_on_mishaps(chance: F64, seed: Int) -> Text {
+  small = Plan { room: 16 * mib, step: mib, repeats: 2 }
+  var rng = random.new(u64(seed))
+  findings = search.measure(small, 2, (_, limit) => {
+    if limit >= 2 * mib and not rng.chance(chance) { return passing }
+    mishaps[rng.below(mishaps.size)]
+  })
+
+  render(findings, small, ["a.in", "b.in"])
+}
+
+test "advice on time or stack is given just when such a failure is quoted, with plenty of room" {
+  var headlines = Set<Text>()
+  for chance in [0.02, 0.1, 0.8] {
+    for seed in 0..60 {
+      lines = report_on_mishaps(chance, seed).lines().map(line => copy line)
+      headlines.add(if lines[0].starts_with("Smallest") { "figure" } else { lines[0] })
+      quoted = if lines[0].contains("with plenty of room") {
+        lines[1].cut(':').1 else ""
+      } else {
+        ""
+      }
+
+      advice: List<Text> = if quoted.starts_with(" ran out of time") {
+        ["If it may really need more time, raise --timeout."]
+      } else if quoted.starts_with(" killed by SIGSEGV") {
+        ["If it recurses deeply, it may have run out of stack. Raise that with ulimit -s."]
+      } else {
+        []
+      }
+
+      expect lines.filter(line => line.contains("--timeout") or line.contains("stack")) == advice
+      expect lines[2..].first_items(advice.size) == advice
+      expect lines[0].starts_with("Broken") == lines.last()?.ends_with("space, raise --room.")
+    }
+  }
+
+  for kind in ["figure", "in fails with plenty", "sometimes fails with plenty", "room to spare"] {
+    expect headlines.any(headline => headline.contains(kind))
+  }
+}
