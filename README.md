@@ -55,6 +55,10 @@ The limit is on address space (`ulimit -v`), for each process separately. That c
 resident memory: Go and Java reserve hundreds of MiB that they never touch. The runs are a sample, so
 a rare bug can go unseen, or pass for a fuzzy boundary if it strikes at up to twice what's needed.
 
+Plenty of room doesn't mean more time or more stack. A solution gets your shell's stack limit, so
+raise that with `ulimit -s` if it recurses deeply. A report of a failure with plenty of room suggests
+that if the failure it quotes is a SIGSEGV, and a longer `--timeout` if it ran out of time.
+
 Leave some margin, and then try the limit that you chose, by giving it as both `--room` and `--step`.
 Few limits above the figure are tried, and a program with threads can fail with more room, because
 its runtime then reserves more.

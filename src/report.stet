@@ -2,7 +2,7 @@
 import printf
 import unicode
 import unix
-import ./runs { History, Memory, Outcome }
+import ./runs { Exit, History, Memory, Outcome }
 import ./search { Figure, Findings, Plan }
 import ./sizes { format_limit, format_limit_briefly, format_usage }
 
@@ -10,16 +10,18 @@ import ./sizes { format_limit, format_limit_briefly, format_usage }
 pub fn render(findings: Findings, plan: Plan, names: [Text]) -> Text {
   histories = findings.histories
   room = format_limit(plan.room)
-  lines: List<Text> = match findings.verdict {
+  lines: List<Text?> = match findings.verdict {
     :measured(figure) => return render_figure(figure, plan, histories, names)
     :broken(input) => [
       "Broken: {names[input]} fails with plenty of room, so there's no memory figure.",
       "At {room} it {describe_failures(histories[input], plan.room)}.",
+      advice_for(latest_failure(histories[input], plan.room).exit),
       "If it may really need more than {room} of address space, raise --room.",
     ]
     :flaky(input) => [
       "Flaky: {names[input]} sometimes fails with plenty of room, so there's no memory figure.",
       "At {room} it {describe_failures(histories[input], plan.room)}.",
+      advice_for(latest_failure(histories[input], plan.room).exit),
     ]
     // With a large step, the search may not have been able to try anything that low.
     :erratic(input, limit) if histories[input].lowest_pass_above(0, plan.room) > limit / 2 => [
@@ -34,7 +36,17 @@ pub fn render(findings: Findings, plan: Plan, names: [Text]) -> Text {
     ]
   }
 
-  join_lines(lines)
+  join_lines(lines.filter_map(line => line))
+}
+
+// A run that has plenty of address space may still be short of time or stack.
+fn advice_for(exit: Exit) -> Text? {
+  match exit {
+    :timed_out => "If it may really need more time, raise --timeout."
+    :killed(signal) if signal == unix.SignalKind.segv.number =>
+      "If it recurses deeply, it may have run out of stack. Raise that with ulimit -s."
+    :killed(_) | :exited(_) => none
+  }
 }
 
 // One line, for following a search as it goes.
@@ -156,10 +168,14 @@ fn describe_runs(history: History, limit: Int) -> Text {
 }
 
 fn describe_failures(history: History, limit: Int) -> Text {
+  count = "{history.failures_at(limit)} of {history.runs_at(limit)} runs"
+  "failed {count}: {describe_outcome(latest_failure(history, limit))}"
+}
+
+fn latest_failure(history: History, limit: Int) -> Outcome {
   latest = history.runs.last_where(run => run.limit == limit and not run.passed())
     else panic("it failed at this limit")
-  count = "{history.failures_at(limit)} of {history.runs_at(limit)} runs"
-  "failed {count}: {describe_outcome(latest.outcome)}"
+  latest.outcome
 }
 
 fn describe_outcome(outcome: Outcome) -> Text {

@@ -1,6 +1,5 @@
 import random
 import settings
-import ./runs { Exit }
 
 const mib = 1 << 20
 const plan = Plan { room: 4096 * mib, step: 64 << 10, repeats: 5 }
@@ -8,6 +7,8 @@ const memory = Memory { resident: 18 * mib, processes: 1, has_final_peak: true }
 const passing = Outcome { exit: :exited(0), is_answer_right: true, time: 250ms, memory }
 const brief = Outcome { ..passing, memory: Memory { resident: 300 << 10, processes: 1 } }
 const aborting = Outcome { exit: :killed(6), is_answer_right: false, errors: "bad_alloc" }
+const more_time = "If it may really need more time, raise --timeout."
+const more_stack = "If it recurses deeply, it may have run out of stack. Raise that with ulimit -s."
 
 // Reports on a solution that always passes small.in, and does as `big` says with big.in.
 fn report_on(big: fn(Int) -> Outcome) -> Text {
@@ -78,15 +79,15 @@ test "a fuzzy boundary" {
 }
 
 test "a broken solution's report says how it failed, and has no figure" {
-  (exit, words) = each(
-    (Exit.exited(0), "wrong answer"),
-    (Exit.exited(3), "exit code 3"),
-    (Exit.killed(11), "killed by SIGSEGV"),
-    (Exit.timed_out, "ran out of time"),
+  (exit, words, advice) = each(
+    (Exit.exited(0), "wrong answer", ""),
+    (Exit.exited(3), "exit code 3", ""),
+    (Exit.killed(11), "killed by SIGSEGV", "\n{more_stack}"),
+    (Exit.timed_out, "ran out of time", "\n{more_time}"),
   )
   expect report_on(_ => Outcome { exit, is_answer_right: false }) == """
     Broken: big.in fails with plenty of room, so there's no memory figure.
-    At 4 GiB it failed 5 of 5 runs: {words}.
+    At 4 GiB it failed 5 of 5 runs: {words}.{advice}
     If it may really need more than 4 GiB of address space, raise --room.
 
     """
@@ -241,9 +242,9 @@ test "advice on time or stack is given just when such a failure is quoted, with 
       }
 
       advice: List<Text> = if quoted.starts_with(" ran out of time") {
-        ["If it may really need more time, raise --timeout."]
+        [more_time]
       } else if quoted.starts_with(" killed by SIGSEGV") {
-        ["If it recurses deeply, it may have run out of stack. Raise that with ulimit -s."]
+        [more_stack]
       } else {
         []
       }
