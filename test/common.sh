@@ -13,6 +13,16 @@ expect_exit() {
   code=0
   "$PROGRAM" --cases cases "$@" > out 2> err || code=$?
   [ "$code" = "$expected_code" ] || fail "$*: expected exit code $expected_code, but got $code"
+  expect_no_stray_lines "$code"
+}
+
+# With a verdict there's nothing on standard error, and with exit code 2 just the tool's own line.
+expect_no_stray_lines() {
+  if [ "$1" = 2 ]; then
+    [ "$(wc -l < err)" = 1 ] && grep -q '^memlimit: ' err || fail "expected one line of errors"
+  else
+    [ ! -s err ] || fail "expected nothing on standard error"
+  fi
 }
 
 expect_text() {

@@ -14,9 +14,6 @@ for trick in exit hop hang kill-parent stop-parent; do
   [ ! -e overlapped ] || fail "$trick: a run began while another was alive"
   [ ! -e misbound ] || fail "$trick: the limit wasn't the solution's alone"
   flock -n lock true || fail "$trick: something outlived the tool"
-
-  # In a development build, the runtime adds a line of its own when it kills leftovers.
-  if grep -qv '^Exec: a child started with group' err; then fail "$trick: unexpected errors"; fi
 done
 
 # Nor does anything outlive a tool that's killed.

@@ -20,4 +20,5 @@ echo >&5
 sleep 5
 kill -CONT $tool
 wait $tool || fail "a solution was blamed for the pause"
+expect_no_stray_lines 0
 expect_limit_between $((1024 * 1024)) $((1024 * 1024))
