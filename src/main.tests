@@ -104,7 +104,7 @@ test "--room may be as high as the shell's own hard limit, and no higher" {
 
 test "a solution that can't be killed ends the tool, and no other run begins" {
   with_solution(Script { steps: [:sleep(1h)] }, () => {
-    for _ in 0..2 { Exec.wait.answer_next(:timed_out) }
+    Exec.signal.answer_next(:done)  // It has no effect.
     expect run_command("--cases cases solve")
       == CommandResult { exit_code: 2, stderr: "memlimit: the solution can't be killed\n" }
     expect Exec.calls.size == 1

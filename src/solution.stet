@@ -8,7 +8,7 @@ import ./excerpt { Excerpt }
 import ./memory { Watcher }
 import ./pipe { Pipe }
 import ./runs { Exit, Memory, Outcome }
-import ./strays { Sweeper }
+import ./strays { Sweeper, time_to_die }
 import ./timer { Timer, longest_wait }
 
 const time_to_close = 30s
@@ -58,9 +58,9 @@ pub fn Solution.run(self, input: Path, answer: Answer, limit: Int) -> Outcome {
   claim never uses Net.read except [Pipe.read]
 
   // An exit code is the solution's own, from before it was told to stop.
-  claim if succeeds and result.exit is :exited(code) { exec.stop returned :exited(code) }
+  claim if succeeds and result.exit is :exited(code) { exec.wait_for_end returned :exited(code) }
   claim if succeeds and result.exit is :exited(_) { last Exec.has_ended returned true }
-  claim after exec.stop(_, _, _) returned _ { Exec.has_ended never called }
+  claim after Exec.signal(_, _, _) returned _ { Exec.has_ended never called }
 
   // However a run ends, it has no outcome until what it left behind has been swept up.
   claim if succeeds {
@@ -68,9 +68,7 @@ pub fn Solution.run(self, input: Path, answer: Answer, limit: Int) -> Outcome {
   }
 
   // The sweep doesn't look at the solution's own process, so that has to be seen to end first.
-  claim before Sweeper.sweep {
-    exec.stop returned :exited(_) | :killed(_) or exec.wait_for_end returned :exited(_) | :killed(_)
-  }
+  claim before Sweeper.sweep { exec.wait_for_end returned :exited(_) | :killed(_) }
 
   child = @start(input, limit)
   var running = Timer(@time_limit)
@@ -157,17 +155,25 @@ fn add_final_peak(seen: Memory, child: exec.Child) -> Memory {
 // Kills the child if it's still running, along with its descendants.
 fn finish(child: exec.Child) -> Exit {
   is_in_time = Exec.has_ended(child)
-  match exec.stop(child, :kill, 0s) {
-    :exited(code) if is_in_time => :exited(code)
-    :killed(signal) if is_in_time => :killed(signal)
-    :exited(_) | :killed(_) => :timed_out
-    // The next run mustn't begin beside this one, so keep waiting.
-    :timed_out => match tasks.limit_waits(30s, () => exec.wait_for_end(child)) {
-      :exited(_) | :killed(_) => :timed_out
-      :timed_out | :gone => fail error.other("the solution can't be killed")
+
+  // A wait that reaps the child, as `exec.stop`'s does, has the runtime mention any leftovers on
+  // standard error. This way it's reaped when it's dropped.
+  Exec.defer_reaping(child, true)
+  _ = Exec.signal(child, :kill, true)
+
+  // The next run mustn't begin beside this one, so keep waiting.
+  var dying = Timer(time_to_die)
+  while not dying.has_run_out() {
+    match tasks.limit_waits(longest_wait, () => exec.wait_for_end(child)) {
+      :exited(code) if is_in_time => return :exited(code)
+      :killed(signal) if is_in_time => return :killed(signal)
+      :exited(_) | :killed(_) => return :timed_out
+      :timed_out => dying.update()
+      :gone => panic("nothing else waits for the child")
     }
-    :gone => panic("nothing else waits for the child")
   }
+
+  fail error.other("the solution can't be killed")
 }
 
 fn wait_for_activity(awaited: [exec.Awaited?], longest: Duration) {

@@ -8,7 +8,7 @@ import tasks
 import ./timer { Timer }
 
 // A process that has been killed can take a while to give back a lot of memory.
-const time_to_die = 30s
+pub const time_to_die = 30s
 
 pub type Sweeper {
   // The children that this program was started with, such as the `tee` of `> >(tee log)`.

@@ -9,9 +9,11 @@ expect_exit 0 sh -c 'setsid sleep 17 & cat'
 
 # Whatever a solution leaves behind, and however it ends. `expect_exit` looks at standard error.
 briefly=(--repeats 2 --step 1G --room 1G)
+# It first fills the pipe, so that it has been seen to start. Any sooner, the start itself may fail.
+kill_parent='seq 100000; kill -KILL $PPID; sleep 17'
 for leftover in '' 'sleep 17 &' 'setsid sleep 17 &' '(setsid sleep 17 > /dev/null 2>&1 &);'; do
   expect_exit 0 "${briefly[@]}" sh -c "$leftover cat; echo noise >&2"
-  for ending in 'exit 3' 'kill -SEGV $$' 'kill -STOP $$' 'kill -KILL $PPID; sleep 17' 'sleep 17'; do
+  for ending in 'exit 3' 'kill -SEGV $$' 'kill -STOP $$' "$kill_parent" 'sleep 17'; do
     expect_exit 1 "${briefly[@]}" --timeout 200ms sh -c "$leftover $ending"
   done
 done
