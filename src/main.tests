@@ -1,7 +1,8 @@
 // These tests run the real main on a simulated machine, whose children ignore memory limits.
 // The scripts in test/ starve real ones.
 import exec { Script }
-import server/scenarios { CommandResult, run_command, write_file }
+import file_details
+import server/scenarios { CommandResult, main_host, run_command, start_command, write_file }
 
 with scenarios
 
@@ -118,5 +119,47 @@ test "so does a sweep that fails" {
     expect run_command("--cases cases solve")
       == CommandResult { exit_code: 2, stderr: "memlimit: can't list the running processes\n" }
     expect Exec.calls.size == 1
+  })
+}
+
+type Damage = removed | denied | folder | pipe | link_to_device | link_to_nothing | link_to_itself
+
+fn damage_file(path: Path, damage: Damage) {
+  main_host().run_function(() => {
+    if damage is not :denied { io.remove(path) }
+    match damage {
+      :removed => {}
+      :denied => file_details.set_metadata(io.open(path), mode: 0)
+      :folder => io.make_folders(path)
+      :pipe => file_details.make_pipe(path, 0x1a4)
+      :link_to_device => file_details.make_symlink("/dev/null", path)
+      :link_to_nothing => file_details.make_symlink("nowhere", path)
+      :link_to_itself => file_details.make_symlink(path, path)
+    }
+  })
+}
+
+test "an input that's damaged at any point is named, if a run still needs it" {
+  damage = each(Damage.all)
+  runs_begun = each(1..=14)
+  with_solution(Script { steps: [:sleep(3ms), :stdout("42\n")] }, () => {
+    write_file("cases/b.in", "7 6\n")
+    write_file("cases/b.out", "42\n")
+    briefly = "--cases cases --room 2M --step 1M --repeats 2"
+    runs = run_command("{briefly} -v solve").stderr.lines().map(line => copy line)
+    expect runs.size == 14
+
+    tool = start_command("{briefly} solve")
+    while Exec.calls.size < runs.size + runs_begun { scenarios.wait(1ms) }
+    damage_file("/here/cases/b.in", damage)
+    code = tool.wait_for_exit(1h)
+    if runs[runs_begun..].find_where(run => run.starts_with("b.in")) is some(others) {
+      expect code == 2 and tool.stdout() == ""
+      expect tool.stderr().starts_with("memlimit: \"cases/b.in\"")
+        and tool.stderr().lines().size == 1
+      expect Exec.calls.size == runs.size + runs_begun + others
+    } else {
+      expect code == 0 and tool.stderr() == ""
+    }
   })
 }
