@@ -35,11 +35,16 @@
 5. Memory isn't blamed for a failure until the same input has passed again with plenty of room.
 6. The limit binds only the solution.
 7. Nothing from one run is still alive when the next begins.
+8. A case's file that's missing or isn't a regular file is named as the cause, and never blamed on the
+   solution.
 
 ## Other rules that a user would notice
 - A broken or flaky report names only the first input that was caught.
 - A NAME.in with no NAME.out is an error. Other files in the folder are ignored.
 - An input has to be a regular file, or a link to one.
+- Each run opens its input afresh. If that's gone, can't be opened or is no longer a regular file, the
+  tool names it and exits with 2, with no report. One that's lost after its last run began goes
+  unnoticed.
 - Sizes count in 1,024s and have to be multiples of 4K. `--repeats` is at least 2.
 - The limit is exact in the report's `ulimit -v`, and beside that it's rounded up to a tenth of a MiB.
 - A run ends when the solution's first process does. Whatever it left running is killed, and doesn't

@@ -30,6 +30,19 @@ pub fn load(folder: Path) -> List<Case> {
   cases
 }
 
+// Opens a case's file. It's the open file that's checked, since the path may lead to another at any
+// moment.
+pub fn open_regular(path: Path) -> io.File {
+  claim if succeeds {
+    io.open(path) returned result
+      and any io.File.stat(file) returned stat { file == result and stat.kind == :file }
+  }
+
+  file = io.open(path)
+  if file.stat().kind != :file { fail error.other("{path} isn't a regular file") }
+  file
+}
+
 // The folder is the teacher's own, and may link to large inputs that are kept elsewhere.
 fn file_in(folder: Path, name: Str) -> Path {
   path: Path = "{folder}/{name}"

@@ -125,11 +125,15 @@ test "so does a sweep that fails" {
 type Damage = removed | denied | folder | pipe | link_to_device | link_to_nothing | link_to_itself
 
 fn damage_file(path: Path, damage: Damage) {
+  if damage is :denied {
+    main_host().edit_disk(disk => disk.denied.push(path.display().trim_prefix("/here/")))
+    return
+  }
+
   main_host().run_function(() => {
-    if damage is not :denied { io.remove(path) }
+    io.remove(path)
     match damage {
-      :removed => {}
-      :denied => file_details.set_metadata(io.open(path), mode: 0)
+      :removed | :denied => {}
       :folder => io.make_folders(path)
       :pipe => file_details.make_pipe(path, 0x1a4)
       :link_to_device => file_details.make_symlink("/dev/null", path)

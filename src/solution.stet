@@ -4,6 +4,7 @@ import exec
 import system
 import tasks
 import ./answer { Answer, what_counts }
+import ./cases
 import ./excerpt { Excerpt }
 import ./memory { Watcher }
 import ./pipe { Pipe }
@@ -24,11 +25,20 @@ pub fn Solution.new(program: Str, arguments: [Text], time_limit: Duration) -> So
   }
 }
 
+// The stream is this regular file, freshly opened.
+spec fn reads_from_start(stream: exec.Stdio, input: Path) -> Bool {
+  any cases.open_regular(path) returned file {
+    path == input
+      and any Exec.from_file(handle, at) returned :ok(conn) {
+        handle == file.handle and at == 0 and stream == :conn(conn.id())
+      }
+  }
+}
+
 // The solution reads this input, and has this limit and no way to raise it. It can't write a core
 // file or gain privileges, and its descendants are tracked.
 spec fn is_confined(options: exec.Start, input: Path, limit: Int) -> Bool {
-  options.input is :file(path, :read)
-    and path == input
+  reads_from_start(options.input, input)
     and options.limits == [
       exec.ResourceLimit { resource: :memory, soft: limit, hard: limit },
       exec.ResourceLimit { resource: :core, soft: 0, hard: 0 },
@@ -121,8 +131,15 @@ pub fn Solution.run(self, input: Path, answer: Answer, limit: Int) -> Outcome {
 }
 
 fn Solution.start(self, input: Path, limit: Int) -> exec.Child {
+  // Given the path, `exec.start` would hang on a pipe, and its failures wouldn't name the input.
+  file = cases.open_regular(input)
+  stream = match Exec.from_file(file.handle, 0) {
+    :ok(conn) => conn
+    :failed(cause) => fail file.error(cause)
+  }
+
   options = exec.Start {
-    input: :file(input, :read),
+    input: :conn(stream.id()),
     output: :pipe,
     error: :pipe,
     group: :tree(0s),

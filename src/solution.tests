@@ -2,7 +2,13 @@ import exec { FakeExec, FakeStreams, Orphan, Script, Scripts }
 import system { FakeDisk }
 
 with Exec, Scripts = FakeExec.new(), Net = FakeStreams.new()
-with Fs, Disk, FileInfo, FileControl = FakeDisk.new()
+with Fs, Disk, FileInfo, FileControl = disk_with_input()
+
+fn disk_with_input() -> FakeDisk {
+  var disk = FakeDisk.new()
+  disk.files["a.in"] = []
+  disk
+}
 
 fn run_script(script: Script) -> Outcome {
   Exec.register("./solve", script)
