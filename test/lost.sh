@@ -18,3 +18,20 @@ for replace in '' 'mkdir cases/a.in' 'mkfifo cases/a.in'; do
   add_case a hi hi
   expect_refusal a.in "cat; rm cases/a.in; $replace"
 done
+
+# Answers are read before the first run, so a later change to one doesn't matter.
+rm -r cases
+add_case a hi hi
+expect_exit 1 --repeats 2 sh -c 'rm cases/a.out; mkfifo cases/a.out; echo no'
+expect_text 'failed 2 of 2 runs: wrong answer'
+
+# Nobody writes to that pipe, and /dev/zero never ends.
+for answer in pipe /dev/zero; do
+  [ $answer = pipe ] || ln -sf $answer cases/a.out
+  expect_refusal a.out 'touch ran; cat'
+  [ ! -e ran ] || fail "$answer: the solution was run"
+done
+
+echo hi > answer
+ln -sf ../answer cases/a.out
+expect_exit 0 --repeats 2 --step 1G cat
