@@ -2,6 +2,7 @@
 // The scripts in test/ starve real ones.
 import exec { Script }
 import file_details
+import system
 import server/scenarios { CommandResult, main_host, run_command, start_command, write_file }
 
 with scenarios
@@ -164,6 +165,23 @@ test "an input that's damaged at any point is named, if a run still needs it" {
       expect Exec.calls.size == runs.size + runs_begun + others
     } else {
       expect code == 0 and tool.stderr() == ""
+    }
+  })
+}
+
+test "any file of a case that's damaged from the start is named, and nothing is run" {
+  damage = each(Damage.all)
+  name = each("a.in", "a.out", "b.in", "b.out")
+  with_solution(right, () => {
+    write_file("cases/b.in", "7 6\n")
+    write_file("cases/b.out", "42\n")
+    damage_file(system.any_path("/here/cases/{name}"), damage)
+    result = run_command("--cases cases --step 1G solve")
+    if damage is :removed and name.ends_with(".in") {
+      expect result.exit_code == 0  // An answer by itself isn't a case.
+    } else {
+      expect result.exit_code == 2 and result.stdout == "" and Exec.calls.is_empty()
+      expect result.stderr.lines().size == 1 and result.stderr.contains(name)
     }
   })
 }
