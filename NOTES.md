@@ -41,7 +41,8 @@
 ## Other rules that a user would notice
 - A broken or flaky report names only the first input that was caught.
 - A NAME.in with no NAME.out is an error. Other files in the folder are ignored.
-- An input has to be a regular file, or a link to one.
+- An input or an answer has to be a regular file, or a link to one. Otherwise the tool names it and
+  exits with 2 before any run. The answers are read then, so a later change to one doesn't matter.
 - Each run opens its input afresh. If that's gone, can't be opened or is no longer a regular file, the
   tool names it and exits with 2, with no report. One that's lost after its last run began goes
   unnoticed.

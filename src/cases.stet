@@ -16,11 +16,11 @@ pub fn load(folder: Path) -> List<Case> {
     if io.stat(input)?.kind != :file { fail error.other("{name} isn't a regular file") }
     _ = io.open(input)
 
-    expected = io.read(file_in(folder, "{stem}.out")) catch io.Error { reason: :missing, .. } {
+    answer = open_regular(file_in(folder, "{stem}.out")) catch io.Error { reason: :missing, .. } {
       fail error.other("{name} has no answer: expected {stem}.out beside it")
     }
 
-    cases.push(Case { name, input, answer: Answer(expected) })
+    cases.push(Case { name, input, answer: Answer(answer.read_all()) })
   }
 
   if cases.is_empty() {
