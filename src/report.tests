@@ -259,3 +259,19 @@ test "advice on time or stack is given just when such a failure is quoted, with 
     expect headlines.any(headline => headline.contains(kind))
   }
 }
+
+const luck_warning = "  The boundary is fuzzy, so another input may need as much."
+
+test "the teacher is told when luck may have chosen the hungriest input" {
+  // Both inputs need 20 MiB or a little more, and big.in is lucky wherever it's tried.
+  var seen = Map<Int, Int>()
+  findings = search.measure(plan, 2, (input, limit) => {
+    if input == 0 { seen.increment(limit) }
+    is_unlucky = input == 0 and limit < 21 * mib and seen.get(limit) == 2
+    if limit >= 20 * mib and not is_unlucky { passing } else { aborting }
+  })
+
+  lines = render(findings, plan, ["small.in", "big.in"]).lines().map(line => copy line)
+  expect lines[1] == "Hungriest input:  small.in"
+  expect lines[2] == luck_warning
+}
