@@ -9,6 +9,7 @@ const brief = Outcome { ..passing, memory: Memory { resident: 300 << 10, process
 const aborting = Outcome { exit: :killed(6), is_answer_right: false, errors: "bad_alloc" }
 const more_time = "If it may really need more time, raise --timeout."
 const more_stack = "If it recurses deeply, it may have run out of stack. Raise that with ulimit -s."
+const luck_warning = "  The boundary is fuzzy, so another input may need as much."
 
 // Reports on a solution that always passes small.in, and does as `big` says with big.in.
 fn report_on(big: fn(Int) -> Outcome) -> Text {
@@ -176,6 +177,13 @@ test "the report is true of the runs that were made" (appetites: Appetites, seed
   })
 
   report = render(findings, small, names)
+
+  // Whether the boundary is rightly called fuzzy is checked at the end.
+  may_be_luck = report.contains("Boundary:         fuzzy") and appetites.size >= 2
+  expect report.count("another input") == if may_be_luck { 1 } else { 0 }
+  expect may_be_luck
+    == (report.lines()[1].starts_with("Hungriest") and report.lines()[2] == luck_warning)
+
   (_, some(figure)) = report.cut_text("(ulimit -v ") else {
     // Only a failure with plenty of room, or one that the limit doesn't explain, costs the figure.
     expect log.any(
@@ -259,8 +267,6 @@ test "advice on time or stack is given just when such a failure is quoted, with 
     expect headlines.any(headline => headline.contains(kind))
   }
 }
-
-const luck_warning = "  The boundary is fuzzy, so another input may need as much."
 
 test "the teacher is told when luck may have chosen the hungriest input" {
   // Both inputs need 20 MiB or a little more, and big.in is lucky wherever it's tried.
