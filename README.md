@@ -16,6 +16,7 @@ The report looks like this:
 
     Smallest limit:   54.9 MiB (ulimit -v 56192)
     Hungriest input:  big.in
+      The boundary is fuzzy, so another input may need as much.
     Resident memory:  51.6 MiB
     Boundary:         fuzzy. For 640 KiB below the limit it may pass or fail, so leave a margin.
       at 4 GiB it passed 128 of 128 runs
@@ -54,6 +55,9 @@ broken or flaky, and 2 if it couldn't do the job.
 The limit is on address space (`ulimit -v`), for each process separately. That can be far above the
 resident memory: Go and Java reserve hundreds of MiB that they never touch. The runs are a sample, so
 a rare bug can go unseen, or pass for a fuzzy boundary if it strikes at up to twice what's needed.
+
+Which input is called the hungriest can rest on one run, and so can a tie, since an input may be tried
+just once a step below the limit. At a fuzzy boundary luck can decide, and the report warns of that.
 
 Plenty of room doesn't mean more time or more stack. A solution gets your shell's stack limit, so
 raise that with `ulimit -s` if it recurses deeply. A report of a failure with plenty of room suggests

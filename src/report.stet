@@ -70,6 +70,10 @@ fn render_figure(figure: Figure, plan: Plan, histories: [History], names: [Text]
     }
   )
 
+  if figure.is_fuzzy() and histories.size >= 2 {
+    lines.push("  The boundary is fuzzy, so another input may need as much.")
+  }
+
   lines.append(describe_memory(histories.flat_map(history => memory_at(history, limit))))
   if figure.failed_at > 0 {
     lines.append(describe_boundary(figure, plan, histories[figure.hungriest]))
