@@ -1,30 +1,7 @@
 # Notes
 
 ## Open questions about the spec
-- **How much is "plenty of room"?** It's 4 GiB of address space unless `--room` says otherwise, so
-  that a runaway leak is stopped. A solution that needs more than that is called broken.
-- **When is an answer right?** Blanks at the ends of lines, and blank lines at the end, don't count.
-  Everything else has to match, and the solution has to exit with 0.
-- **What if a solution starts several processes?** Linux gives each its own address-space limit, so
-  the figure is for the largest of them, and not for their sum.
-- **What if `--step` is too large to tell a rare crash from a fuzzy boundary?** A rare failure at the
-  first step or the third can't be compared with runs at half that limit. The solution is called
-  flaky and gets no figure, but the report says that memory may be the cause, and to try a smaller
-  step.
-- **Should the limits above the figure be searched too?** More room can make a solution fail. A C
-  program with one extra thread and 80 MiB of data gets a figure of 90.5 MiB, but always fails with
-  140 or 150, where the C library reserves more for the thread. The report doesn't warn of that. The
-  alternative is to try some margins above the figure, and report any that fail.
-- **Are five repeats enough?** With them, a solution that crashes in 3% of its runs got a figure in 39
-  of 100 searches. One that needs 50 MiB in a tenth of its runs, and 10 MiB otherwise, got 16 MiB or
-  less in 11 of 30, and was called flaky in the rest. A higher default would catch more, but be slower.
-- **Is one run enough to call a tie?** An input that isn't the hungriest may be tried just once a step
-  below the limit. So a stray crash there makes it tied, and at a fuzzy boundary luck can decide which
-  of two close inputs is named. The alternative is to repeat those runs.
-- **Should each run start from the same files?** Runs share the working folder, and each opens its
-  input afresh. A solution that caches its answer in a file gets too low a figure, and editing an
-  input during a search can make a solution flaky. The alternative is a fresh folder for each run, and
-  a copy of the inputs, but a solution couldn't then use files by their relative paths.
+None.
 
 ## Rules that must always hold
 1. A solution that fails even once with plenty of room never gets a memory figure.
@@ -37,15 +14,30 @@
 7. Nothing from one run is still alive when the next begins.
 8. A case's file that's missing or isn't a regular file is named as the cause, and never blamed on the
    solution.
+9. Advice never changes a verdict or a figure.
 
 ## Other rules that a user would notice
+- Plenty of room is 4 GiB of address space unless `--room` says otherwise, so that a runaway leak is
+  stopped. A solution that needs more than that is called broken.
+- Blanks at the ends of an answer's lines, and blank lines at its end, don't count. Everything else has
+  to match, and the solution has to exit with 0.
+- Each of a solution's processes has the limit to itself, so the figure is for the largest of them, and
+  not for their sum.
+- If `--step` is too large to tell a rare crash from a fuzzy boundary, the solution is called flaky and
+  gets no figure. The report says that memory may be the cause, and to try a smaller step.
+- The limits above the figure aren't searched, though more room can make a solution fail.
+- An input has to pass five times unless `--repeats` says otherwise, though that can miss rare trouble.
+- One run is enough to call a tie.
+- Runs share the working folder, so each finds the files that the earlier ones left.
 - A broken or flaky report names only the first input that was caught.
+- Without `-v`, a search that comes to a verdict prints nothing on standard error. A bad input or
+  answer gets just the tool's own one line there.
 - A NAME.in with no NAME.out is an error. Other files in the folder are ignored.
 - An input or an answer has to be a regular file, or a link to one. Otherwise the tool names it and
   exits with 2 before any run. The answers are read then, so a later change to one doesn't matter.
 - Each run opens its input afresh. If that's gone, can't be opened or is no longer a regular file, the
   tool names it and exits with 2, with no report. One that's lost after its last run began goes
-  unnoticed.
+  unnoticed, and one that's edited can make a solution flaky.
 - Sizes count in 1,024s and have to be multiples of 4K. `--repeats` is at least 2.
 - The limit is exact in the report's `ulimit -v`, and beside that it's rounded up to a tenth of a MiB.
 - A run ends when the solution's first process does. Whatever it left running is killed, and doesn't

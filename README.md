@@ -70,6 +70,9 @@ its runtime then reserves more.
 This isn't a sandbox. The solution runs as you, in your working folder, and files that it writes stay
 there. Don't run it as root, who may be able to raise the limit.
 
+A solution that caches its work in a file gets too low a figure, since its later runs find the file
+and skip the work.
+
 ## What's proved
 These hold whatever the solution does. They rely on Stet's library, and on what the system reports.
 They're about the runs that were made, and don't promise that another run will go the same way.
@@ -79,7 +82,8 @@ They're about the runs that were made, and don't promise that another run will g
 - The answer is right exactly when all of its standard output, read until it closed, matches.
 - Matching ignores blanks (spaces, tabs and CRs) at the ends of lines, and blank lines at the end.
   Every other byte counts, however the output is cut into pieces.
-- It starts one process, on that input, and asks for the limit as both the soft and the hard one,
+- It opens that input afresh, and goes no further unless it's a regular file.
+- It starts one process, on that file, and asks for the limit as both the soft and the hard one,
   with no core files and no gain of privileges. The tool never changes its own memory limit.
 - No run begins until the last one's process was seen to end, and then a look for leftovers found
   none, running or exited. Only children that the tool had before the first run are spared.
@@ -116,14 +120,16 @@ They're about the runs that were made, and don't promise that another run will g
 - That the number of runs grows in step with the number of inputs.
 - Finding the cases, reading each NAME.out as the answer to its NAME.in, and passing on the solution's
   command.
-- The report's words and numbers, and the exit code. The proofs stop at the findings that the report
-  is made from. Reports on generated solutions are compared with a separate log of their runs, and
-  the limit is read back to see that it wasn't rounded down.
+- That an answer has to be a regular file, and that a lost or unusable input or answer is named.
+- That a verdict comes with nothing on standard error, unless you give `-v`.
+- The report's words, advice and numbers, and the exit code. The proofs stop at the findings that the
+  report is made from. Reports on generated solutions are compared with a separate log of their runs,
+  and the limit is read back to see that it wasn't rounded down.
 - How often luck misleads the search, which is tried on simulated solutions.
 - Everything that the kernel has to do: that the limit binds the solution alone, that no core file is
-  written, the time limit, the figures from /proc, and that a look for leftovers sees them all. The
-  scripts in test/, which need a C compiler, try real programs that abort, hang, lie, leave daemons,
-  kill their parent and lend out their output.
+  written, the time and stack limits, the figures from /proc, and that a look for leftovers sees them
+  all. The scripts in test/, which need a C compiler, try real programs that abort, hang, lie, leave
+  daemons, kill their parent and lend out their output.
 - A process that can't be killed, and a `--room` above the shell's hard limit, on a simulated system.
 
 No test runs a real set-id program. test/confine.sh looks for the kernel's flag that disarms them, but
