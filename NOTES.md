@@ -6,15 +6,21 @@ None.
 ## Rules that must always hold
 1. A solution that fails even once with plenty of room never gets a memory figure.
 2. A run only counts as surviving if its answer is right.
-3. Every input passed repeatedly at the limit that I'm given, and no run that was made at it or above
-   it failed.
-4. The limit that I'm given is no larger than it has to be: an input failed one step below it.
+3. Every input passed repeatedly at a solution's figure, and no run that was made at it or above it
+   failed.
+4. A figure is no larger than it has to be: an input failed one step below it.
 5. Memory isn't blamed for a failure until the same input has passed again with plenty of room.
 6. The limit binds only the solution.
 7. Nothing from one run is still alive when the next begins.
 8. A case's file that's missing or isn't a regular file is named as the cause, and never blamed on the
    solution.
 9. Advice never changes a verdict or a figure.
+10. I'm only given a limit to set if every accepted solution passed every input repeatedly at exactly
+    that limit, and never failed at it or above.
+11. A solution is only called stopped if memory stopped it: after each failure, that input passed with
+    plenty of room.
+12. These rules hold for every solution in a list, over all of its runs. Nothing from one solution is
+    alive when another runs.
 
 ## Other rules that a user would notice
 - Plenty of room is 4 GiB of address space unless `--room` says otherwise, so that a runaway leak is
@@ -53,3 +59,18 @@ None.
 - Resident memory is the peak of the largest process, in the runs at the limit. It's marked "at
   least" if it's only from looks at /proc, and "not seen" if the runs ended before the first look.
 - If the limit is over half of `--room`, the report warns that the roomy runs weren't very roomy.
+
+With `--solutions`:
+- Quoted text joins what it touches, so `a"b c"` is one word, and `""` is an empty one. A quote has to
+  close on its own line. A command whose first word is empty counts as no command.
+- The list needn't be UTF-8. Control characters and invalid bytes in a name are shown as U+FFFD.
+- Only a list's first mistake is reported.
+- Each solution runs once with plenty of room before any runs again. That's how a program that can't be
+  started is found early.
+- The margin is added to the exact figure, and not to the rounded one in the report.
+- A limit is tried on every solution that has a figure, in the list's order, before it's worked out
+  again. Runs that a search already made at exactly that limit count.
+- A rejected solution's inputs are tried in order until one stops it. One pass at the limit shows that
+  an input doesn't.
+- The limit needn't be a multiple of `--step`, so a figure that's moved by a run there needn't be
+  either. A rejected solution's figure can also fall, if it passes at a limit less than a step below.
