@@ -34,7 +34,7 @@ pub data Findings { verdict: Verdict, histories: List<History> }
 
 pub data Trial { input: Int, run: Run }
 
-type Step = run(input: Int, limit: Int) | done(Verdict)
+pub type Step = run(input: Int, limit: Int) | done(Verdict)
 
 // What has to be true of the runs before a limit is given out.
 spec fn is_safe(limit: Int, plan: Plan, histories: [History]) -> Bool {
@@ -186,7 +186,7 @@ fn attempt<E>(input: Int, limit: Int, try_input: fn(Int, Int) -> Outcome fails E
 
 // Each stage returns none once it has nothing more to ask. They all start again from the histories
 // after every run, so a late surprise reopens whichever question it bears on.
-fn next_step(plan: Plan, histories: [History]) -> Step {
+pub fn next_step(plan: Plan, histories: [History]) -> Step {
   proved require histories.size > 0 and is_within_room(histories, plan.room)
   claim if result is :run(input, limit) { 0 <= input < histories.size and 0 < limit <= plan.room }
   claim if result is :done(verdict) { is_fair(verdict, plan, histories) }
