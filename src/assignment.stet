@@ -2,7 +2,7 @@
 // position in the list.
 import ./roster { Role }
 import ./runs { History, Outcome, Run }
-import ./search { Findings, Plan, Verdict }
+import ./search { Findings, Plan, Step, Verdict }
 
 const mib = 1 << 20
 
@@ -13,9 +13,18 @@ pub type Ruling =
   | no_figure              // An accepted solution is broken or flaky.
   | above_room(mib: i128)  // A large margin can take it beyond an Int.
 
-pub data Standing { role: Role, findings: Findings }
+pub data Standing {
+  role: Role,
+  findings: Findings,
+  stopped_by: Int?,  // the first input that stops a rejected solution at the limit
+}
 
 pub data Assessment { ruling: Ruling, standings: List<Standing> }
+
+pub fn Assessment.is_success(self) -> Bool {
+  @ruling is :limit(_)
+    and @standings.all(standing => standing.role is :accept or standing.stopped_by is not none)
+}
 
 data Trial { solution: Int, input: Int, run: Run }
 
@@ -35,23 +44,38 @@ pub fn assess<E>(
     records[solution][0].runs.push(attempt(solution, 0, plan.room, try_input).run)
   }
 
-  var standings = List<Standing>()
-  for solution, role in roles {
-    verdict = finish_search(plan, solution, edit records[solution], try_input)
-    standings.push(Standing { role, findings: Findings { verdict, histories: records[solution] } })
-  }
+  // The first round only measures. Each later one tries the limit that came of the one before, and
+  // a failure there can raise an accepted figure, and so the limit.
+  var tried: Int? = none
+  loop {
+    var standings = List<Standing>()
+    for solution, role in roles {
+      verdict = finish_round(plan, solution, role, tried, edit records[solution], try_input)
+      findings = Findings { verdict, histories: records[solution] }
+      standings.push(Standing { role, findings, stopped_by: none })
+    }
 
-  Assessment { ruling: choose_limit(standings, margin, plan.room), standings }
+    ruling = choose_limit(standings, margin, plan.room)
+    :limit(limit) = ruling else return Assessment { ruling, standings }
+    if tried == limit {
+      return Assessment { ruling, standings: standings.map(standing => standing.judged_at(limit)) }
+    }
+
+    tried = limit
+  }
 }
 
-fn finish_search<E>(
+// Runs one solution until its search has a verdict, and it has been tried at the limit, if any.
+fn finish_round<E>(
   plan: Plan,
   solution: Int,
+  role: Role,
+  tried: Int?,
   edit histories: List<History>,
   try_input: fn(Int, Int, Int) -> Outcome fails E,
 ) -> Verdict {
   loop {
-    match search.next_step(plan, histories) {
+    match next_step(plan, role, tried, histories) {
       :run(input, limit) => {
         trial = attempt(solution, input, limit, try_input)
         histories[input].runs.push(trial.run)
@@ -69,6 +93,40 @@ fn attempt<E>(
   try_input: fn(Int, Int, Int) -> Outcome fails E,
 ) -> Trial {
   Trial { solution, input, run: Run { limit, outcome: try_input(solution, input, limit) } }
+}
+
+// The search goes first, so a run at the limit is followed up like any other of its runs.
+fn next_step(plan: Plan, role: Role, tried: Int?, histories: [History]) -> Step {
+  step = search.next_step(plan, histories)
+  :done(:measured(figure)) = step else return step
+  limit = tried else return step
+  needs_a_run = match role {
+    :accept if figure.limit > limit => none  // It has failed there, so the limit has to rise.
+    :accept => input_to_confirm(plan, histories, limit)
+    :reject => input_to_starve(plan, histories, limit)
+  }
+
+  if needs_a_run is some(input) { :run(input, limit) } else { step }
+}
+
+fn input_to_confirm(plan: Plan, histories: [History], limit: Int) -> Int? {
+  histories.find_where(history => history.passes_at(limit) < plan.repeats)
+}
+
+fn input_to_starve(plan: Plan, histories: [History], limit: Int) -> Int? {
+  input = try first_without_pass(histories, limit)
+  if histories[input].failures_at(limit) < plan.repeats { input } else { none }
+}
+
+// One pass shows that an input doesn't stop the solution.
+fn first_without_pass(histories: [History], limit: Int) -> Int? {
+  histories.find_where(history => history.passes_at(limit) == 0)
+}
+
+// The solution has to have finished its round at this limit.
+fn Standing.judged_at(self, limit: Int) -> Standing {
+  if @role is :accept or @findings.verdict is not :measured(_) { return self }
+  Standing { ..self, stopped_by: first_without_pass(@findings.histories, limit) }
 }
 
 // The highest accepted figure plus the margin, rounded up to a whole MiB.

@@ -1,3 +1,5 @@
+import random
+
 const usual = Plan { room: 4096 * mib, step: 64 << 10, repeats: 5 }
 
 fn outcome_of(passes: Bool) -> Outcome {
@@ -89,4 +91,177 @@ test "a solution's search is the one that it would have alone" (results: List<Bo
   })
 
   expect in_list.standings[1].findings == alone
+}
+
+test "an accepted solution passes every input repeatedly at exactly the limit" {
+  assessment = assess_fakes([:accept, :accept], 3, (solution, _, limit) => {
+    limit >= [8 * mib, 20 * mib][solution]
+  })
+
+  expect assessment.ruling == :limit(25 * mib) and assessment.is_success()
+  for standing in assessment.standings {
+    expect standing.findings.histories.map(history => history.passes_at(25 * mib)) == [5, 5, 5]
+  }
+}
+
+test "a rejected solution is stopped by the first input that fails every time" {
+  var seen = 0
+  assessment = assess_fakes([:accept, :reject], 4, (solution, input, limit) => {
+    if solution == 0 { return limit >= 20 * mib }
+    if (input, limit) == (1, 25 * mib) {
+      seen += 1
+      return seen == 5
+    }
+
+    limit >= [mib, 24 * mib, 30 * mib, 40 * mib][input]
+  })
+
+  hog = assessment.standings[1]
+  expect hog.stopped_by == 2 and assessment.is_success()
+  expect hog.findings.histories.map(history => history.failures_at(25 * mib)) == [0, 4, 5, 0]
+}
+
+test "a rejected solution that passes at the limit isn't stopped, whatever its figure" {
+  need = each(22 * mib, 25 * mib, 40 * mib)
+  assessment = assess_fakes([:accept, :reject], 2, (solution, _, limit) => {
+    limit >= [20 * mib, need][solution] or limit == 25 * mib
+  })
+
+  expect assessment.figures() == [20 * mib, need] and assessment.ruling == :limit(25 * mib)
+  expect assessment.standings[1].stopped_by is none and not assessment.is_success()
+}
+
+test "nor is one that goes on to fail with plenty of room" {
+  var has_worn_out = false
+  assessment = assess_fakes([:accept, :reject], 1, (solution, _, limit) => {
+    if solution == 0 { return limit >= 20 * mib }
+    if limit == 25 * mib { has_worn_out = true }
+    limit >= 40 * mib and not has_worn_out
+  })
+
+  expect assessment.standings[1].findings.verdict == :flaky(0)
+  expect assessment.standings[1].stopped_by is none and assessment.ruling == :limit(25 * mib)
+}
+
+// It needs 20 MiB, but can't run with exactly 25 or 33 MiB, or a little more.
+fn passes_between_gaps(limit: Int) -> Bool {
+  limit >= 20 * mib and limit / mib != 25 and limit / mib != 33
+}
+
+test "each failure at the limit raises the figure, and the new limit is tried on everyone" {
+  assessment = assess_fakes([:reject, :accept, :accept, :reject], 2, (solution, input, limit) => {
+    if (solution, input) == (2, 1) { return passes_between_gaps(limit) }
+    limit >= [40 * mib, 8 * mib, mib, 50 * mib][solution]
+  })
+
+  expect assessment.figures() == [40 * mib, 8 * mib, 34 * mib, 50 * mib]
+  expect assessment.ruling == :limit(43 * mib)
+  expect assessment.standings.map(standing => standing.stopped_by) == [none, none, none, 0]
+  expect assessment.standings[1].findings.histories.all(history => history.passes_at(43 * mib) == 5)
+}
+
+test "a limit that rises above the room is withdrawn, and stops nobody" {
+  plan = Plan { ..usual, room: 32 * mib }
+  assessment = assess(plan, 25, [:reject, :accept], 1, (solution, _, limit) => {
+    outcome_of(if solution == 0 { limit >= 30 * mib } else { passes_between_gaps(limit) })
+  })
+
+  expect assessment.ruling == :above_room(33) and assessment.standings[0].stopped_by is none
+}
+
+test "a rejected solution's figure rises too, and the limit stays" {
+  assessment = assess_fakes([:accept, :reject], 1, (solution, _, limit) => {
+    if solution == 0 { limit >= 20 * mib } else { passes_between_gaps(limit) }
+  })
+
+  expect assessment.figures() == [20 * mib, 26 * mib] and assessment.ruling == :limit(25 * mib)
+  expect assessment.standings[1].stopped_by == 0
+}
+
+test "one crash at the limit, far above an accepted figure, leaves no limit" {
+  unlucky = each(1..=5)
+  var seen = 0
+  assessment = assess_fakes([:accept, :accept], 1, (solution, _, limit) => {
+    if solution == 0 { return limit >= 20 * mib }
+    if limit == 25 * mib { seen += 1 }
+    limit >= 8 * mib and (limit, seen) != (25 * mib, unlucky)
+  })
+
+  expect assessment.standings[1].findings.verdict == :erratic(0, 25 * mib)
+  expect assessment.ruling == :no_figure
+}
+
+test "a limit between two steps is still tried exactly" {
+  plan = Plan { ..usual, step: 4 * mib }
+  assessment = assess(plan, 25, [:accept, :reject, :reject], 1, (solution, _, limit) => {
+    outcome_of(limit >= [20 * mib, 25 * mib, 25 * mib + 1][solution])
+  })
+
+  expect assessment.figures() == [20 * mib, 25 * mib, 28 * mib]
+  expect assessment.standings.map(standing => standing.stopped_by) == [none, none, 0]
+}
+
+// An input passes from `need` MiB on, except in its gap. In the first `spread` MiB it needs luck.
+data Appetite { need: Mib, spread: Spread, gap: Mib, gap_size: Spread }
+data Fake { role: Role, appetites: [Appetite; 2] }
+type Mib = Int where 1 <= it <= 12
+type Spread = Int where 0 <= it <= 3
+type Fakes = List<Fake> where 1 <= it.size <= 4
+data Tried { solution: Int, input: Int, limit: Int, passed: Bool }
+
+// The findings are compared with the test's own log of the runs.
+test "the limit and who it stops are true of the runs" (fakes: Fakes, margin: u8, seed: u64) {
+  plan = Plan { room: 32 * mib, step: [mib / 2, mib, 3 * mib][seed % 3], repeats: 2 }
+  roles = List.filled_by(fakes.size, at => if at == 0 { Role.accept } else { fakes[at].role })
+  var rng = random.new(seed), log = List<Tried>()
+  assessment = assess(plan, margin % 60, roles, 2, (solution, input, limit) => {
+    expect log.size < 20_000  // It ends.
+    if log.last() is some(last) and not last.passed and last.limit < plan.room {
+      expect (solution, input, limit) == (last.solution, last.input, plan.room)
+    }
+
+    appetite = fakes[solution].appetites[input]
+    spare = limit / mib - appetite.need
+    passed = (spare >= appetite.spread or (spare >= 0 and rng.chance(0.7)))
+      and not appetite.gap <= spare < appetite.gap + appetite.gap_size
+    log.push(Tried { solution, input, limit, passed })
+    outcome_of(passed)
+  })
+
+  var highest: Int? = 0
+  for solution, figure in assessment.figures() {
+    if figure is some(needed) {
+      failures = log.filter(run => run.solution == solution and not run.passed)
+      expect needed - plan.step <= (failures.map(run => run.limit).max() else 0) < needed
+    }
+
+    if roles[solution] is :accept {
+      highest = if (highest, figure) is (some(a), some(b)) { max(a, b) } else { none }
+    }
+  }
+
+  var limit = 0
+  while limit * 100 < (highest else 0) * (100 + Int(margin % 60)) { limit += mib }
+  if highest is none or limit > plan.room {
+    expect assessment.ruling == if highest is none { :no_figure } else { :above_room(limit / mib) }
+    expect assessment.standings.all(standing => standing.stopped_by is none)
+    return
+  }
+
+  expect assessment.ruling == :limit(limit)
+  for solution, standing in assessment.standings {
+    own = log.filter(run => run.solution == solution)
+    at_limit =
+      List.filled_by(2, input => own.filter(run => (run.input, run.limit) == (input, limit)))
+    if roles[solution] is :accept {
+      expect at_limit.all(runs => runs.size >= 2)
+        and own.all(run => run.passed or run.limit < limit)
+    } else if standing.findings.verdict is :measured(_) {
+      stopper = at_limit.find_where(runs => runs.size >= 2 and runs.all(run => not run.passed))
+      expect standing.stopped_by == stopper
+      expect at_limit[..stopper else 2].all(runs => runs.any(run => run.passed))
+    } else {
+      expect standing.stopped_by is none
+    }
+  }
 }

@@ -8,7 +8,7 @@ const doubt_factor = 4
 
 pub data Plan {
   room: Int,     // the limit that counts as plenty
-  step: Int,     // every lower limit that's tried is a multiple of this
+  step: Int,     // the search moves by multiples of this
   repeats: Int,  // how many runs that agree are convincing
 } where 0 < step <= room, repeats >= 2
 
