@@ -2,6 +2,7 @@
 import printf
 import unicode
 import unix
+import ./assignment { Assessment, Ruling, Standing }
 import ./runs { Exit, History, Memory, Outcome }
 import ./search { Figure, Findings, Plan }
 import ./sizes { format_limit, format_limit_briefly, format_usage }
@@ -37,6 +38,43 @@ pub fn render(findings: Findings, plan: Plan, names: [Text]) -> Text {
   }
 
   join_lines(lines.filter_map(line => line))
+}
+
+// `solutions` and `inputs` have the name of each.
+pub fn render_assessment(
+  assessment: Assessment,
+  plan: Plan,
+  solutions: [Text],
+  inputs: [Text],
+) -> Text {
+  var lines = List<Text>()
+  for solution, standing in assessment.standings {
+    role = if standing.role is :accept { "accepted" } else { "rejected" }
+    heading = "{solutions[solution]}: {role}"
+    if standing.findings.verdict is :measured(figure) {
+      effect = describe_effect(assessment.ruling, standing, inputs)
+      lines.push("{heading}, needs {format_limit_briefly(figure.limit)}{effect}")
+    } else {
+      lines.push("{heading}, no figure")
+      for line in render(standing.findings, plan, inputs).lines() { lines.push("  {line}") }
+    }
+  }
+
+  lines.push(describe_ruling(assessment.ruling))
+  join_lines(lines)
+}
+
+fn describe_effect(ruling: Ruling, standing: Standing, inputs: [Text]) -> Text {
+  if standing.role is :accept or ruling is not :limit(_) { return "" }
+  if standing.stopped_by is some(input) { ", stopped by {inputs[input]}" } else { ", not stopped" }
+}
+
+fn describe_ruling(ruling: Ruling) -> Text {
+  match ruling {
+    :limit(limit) => "Limit to set: {limit >> 20} MiB (ulimit -v {limit >> 10})"
+    :no_figure => "No limit: an accepted solution has no figure."
+    :above_room(whole_mib) => "No limit: {whole_mib} MiB would be above --room."
+  }
 }
 
 // A run that has plenty of address space may still be short of time or stack.

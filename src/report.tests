@@ -1,5 +1,6 @@
 import random
 import settings
+import ./roster { Role }
 
 const mib = 1 << 20
 const plan = Plan { room: 4096 * mib, step: 64 << 10, repeats: 5 }
@@ -280,4 +281,83 @@ test "the teacher is told when luck may have chosen the hungriest input" {
   lines = render(findings, plan, ["small.in", "big.in"]).lines().map(line => copy line)
   expect lines[1] == "Hungriest input:  small.in"
   expect lines[2] == luck_warning
+}
+
+// On b.in a solution needs this many KiB, and on a.in half as much.
+data Listed { role: Role, name: Text, need: Int }
+
+fn accept(name: Str, need: Int) -> Listed { Listed { role: :accept, name, need } }
+fn reject(name: Str, need: Int) -> Listed { Listed { role: :reject, name, need } }
+
+fn report_on_list(list: [Listed], margin: assignment.Percent = 25, room: Int = plan.room) -> Text {
+  terms = Plan { ..plan, room }
+  roles = list.map(listed => listed.role)
+  assessment = assignment.assess(terms, margin, roles, 2, (solution, input, limit) => {
+    if limit >= list[solution].need * 512 * (input + 1) { passing } else { aborting }
+  })
+
+  render_assessment(assessment, terms, list.map(listed => copy listed.name), ["a.in", "b.in"])
+}
+
+test "each solution gets a line, in the list's order, and the limit comes last" {
+  list = [accept("bob", 8192), reject("hog", 40960), accept("Ann Lee", 20480), accept("cy", 512)]
+  expect report_on_list(list) == """
+    bob: accepted, needs 8.0 MiB
+    hog: rejected, needs 40.0 MiB, stopped by b.in
+    Ann Lee: accepted, needs 20.0 MiB
+    cy: accepted, needs 512 KiB
+    Limit to set: 25 MiB (ulimit -v 25600)
+
+    """
+}
+
+test "a rejected solution that needs just the limit isn't stopped" {
+  list = [accept("ann", 20544), reject("lean", 23552), reject("hog", 61440)]
+  expect report_on_list(list, margin: 10) == """
+    ann: accepted, needs 20.1 MiB
+    lean: rejected, needs 23.0 MiB, not stopped
+    hog: rejected, needs 60.0 MiB, stopped by a.in
+    Limit to set: 23 MiB (ulimit -v 23552)
+
+    """
+}
+
+test "the limit is always in MiB" {
+  expect report_on_list([accept("ann", 1048576), reject("hog", 1048640)], margin: 0) == """
+    ann: accepted, needs 1024.0 MiB
+    hog: rejected, needs 1024.1 MiB, stopped by b.in
+    Limit to set: 1024 MiB (ulimit -v 1048576)
+
+    """
+}
+
+test "with no limit, a rejected solution's line ends after its figure" {
+  expect report_on_list([accept("ann", 20480), reject("hog", 22528)], room: 24 * mib) == """
+    ann: accepted, needs 20.0 MiB
+    hog: rejected, needs 22.0 MiB
+    No limit: 25 MiB would be above --room.
+
+    """
+}
+
+test "a solution with no figure gets its own report, indented" {
+  list = [accept("ann", 5 << 20), reject("hog", 40960), reject("bug", 9 << 20)]
+  expect report_on_list(list) == """
+    ann: accepted, no figure
+      Broken: b.in fails with plenty of room, so there's no memory figure.
+      At 4 GiB it failed 5 of 5 runs: killed by SIGABRT ("bad_alloc").
+      If it may really need more than 4 GiB of address space, raise --room.
+    hog: rejected, needs 40.0 MiB
+    bug: rejected, no figure
+      Broken: a.in fails with plenty of room, so there's no memory figure.
+      At 4 GiB it failed 5 of 5 runs: killed by SIGABRT ("bad_alloc").
+      If it may really need more than 4 GiB of address space, raise --room.
+    No limit: an accepted solution has no figure.
+
+    """
+}
+
+test "a solution's name can't control the terminal" {
+  expect report_on_list([accept("a\u{1b}[2J\r", 8192)])
+    .starts_with("a\u{fffd}[2J\u{fffd}: accepted")
 }
