@@ -1,32 +1,42 @@
 // memlimit --cases FOLDER [OPTION...] PROGRAM [ARGUMENT...]
+// memlimit --cases FOLDER [OPTION...] --solutions FILE
 //
 // Exits with 0 if it found a limit, 1 if the solution is broken or flaky, and 2 if it couldn't
-// tell.
+// tell. With a list, 1 means that there's no limit, or that a rejected solution isn't stopped.
 import cli
 import error
 import exec
 import io
 import unix { Process }
 import ./answer { Answer }
+import ./assignment { Assessment, Percent }
 import ./cases { Case }
 import ./report
+import ./roster { Entry }
 import ./runs { Run }
 import ./search { Findings, Plan, Verdict }
 import ./sizes { Limit }
 import ./solution { Solution }
 import ./strays { Sweeper }
 
-// Finds the smallest address-space limit under which a solution still gives the right answers.
+const default_margin = 25
+
 data Options {
   cases: cli.File,                          // the folder of inputs and answers: NAME.in, NAME.out
   room: Limit = Limit { bytes: 4 << 30 },   // the limit that counts as plenty of room
   step: Limit = Limit { bytes: 64 << 10 },  // how closely to find the limit
   repeats: Repeats = 5,                     // how many times each input has to pass
   timeout: TimeLimit = 10s,                 // how long one run may take
+  solutions: cli.File?,                     // in place of PROGRAM, a list to find one limit for
+  margin: Percent?,                         // what to add to a list's limit (25 by default)
   verbose: Bool,                            // print each run on standard error
-  program: cli.Setting,
-  arguments: cli.Rest,
-} where step.bytes <= room.bytes, "--step is larger than --room"
+}
+  where step.bytes <= room.bytes, "--step is larger than --room",
+    margin is none or solutions is not none, "--margin needs --solutions"
+
+// Finds the smallest address-space limit under which a solution still gives the right answers.
+data CommandLine { options: Options, program: cli.Setting, arguments: cli.Rest }
+  where options.solutions is none, "--solutions can't be given with a command"
 
 type Repeats = u32 where it >= 2, "must be at least 2"
 type TimeLimit = Duration where it > 0s, "must be more than 0s"
@@ -36,10 +46,12 @@ Options is cli.Cli {
   room as "--room SIZE",
   step as "--step SIZE",
   timeout as "--timeout TIME",
-  verbose as "-v --verbose",
-  program as "PROGRAM",
-  arguments as "ARGUMENT"
+  solutions as "--solutions FILE",
+  margin as "--margin PERCENT",
+  verbose as "-v --verbose"
 }
+
+CommandLine is cli.Cli { program as "PROGRAM", arguments as "ARGUMENT" }
 
 // No run begins until every earlier one has been swept up.
 claim before exec.start(_, _) {
@@ -53,7 +65,11 @@ claim before Sweeper.new { exec.start never called }
 claim never uses Exec.spawn except [exec.start]
 claim never uses exec.start except [Solution.run]
 
-fn run(options: Options) -> Verdict {
+fn Options.plan(self) -> Plan {
+  Plan { room: @room.bytes, step: @step.bytes, repeats: @repeats }
+}
+
+fn run(options: Options, program: Str, arguments: [Text]) -> Verdict {
   // There's one search, on the teacher's terms and all her cases, and the report is of that search.
   claim measure_solution.calls.size <= 1
   claim never uses Solution.run except [measure_solution]
@@ -65,10 +81,10 @@ fn run(options: Options) -> Verdict {
 
   claim before report.render(findings, _, _) { measure_solution returned findings }
 
-  plan = Plan { room: options.room.bytes, step: options.step.bytes, repeats: options.repeats }
+  plan = options.plan()
   check_room(plan.room)
   loaded = cases.load(options.cases.path())
-  solution = Solution(options.program.text(), options.arguments.texts(), options.timeout)
+  solution = Solution(program, arguments, options.timeout)
 
   findings = measure_solution(plan, solution, loaded, options.verbose)
   io.write_stdout(report.render(findings, plan, loaded.map(case => copy case.name)))
@@ -124,6 +140,42 @@ fn measure_solution(plan: Plan, solution: Solution, loaded: [Case], is_verbose: 
   })
 }
 
+fn run_list(options: Options, list: Path) -> Assessment {
+  plan = options.plan()
+  check_room(plan.room)
+  entries = roster.parse(io.read(list))
+  loaded = cases.load(options.cases.path())
+  solutions = entries.map(entry => Solution(entry.program, entry.arguments, options.timeout))
+
+  margin = options.margin else default_margin
+  assessment = assess_solutions(plan, margin, entries, solutions, loaded, options.verbose)
+  names = entries.map(entry => copy entry.name)
+  io.write_stdout(
+    report.render_assessment(assessment, plan, names, loaded.map(case => copy case.name))
+  )
+  assessment
+}
+
+fn assess_solutions(
+  plan: Plan,
+  margin: Percent,
+  entries: [Entry],
+  solutions: [Solution],
+  loaded: [Case],
+  is_verbose: Bool,
+) -> Assessment {
+  roles = entries.map(entry => entry.role)
+  assignment.assess(plan, margin, roles, loaded.size, (solution, input, limit) => {
+    case = loaded[input]
+    outcome = solutions[solution].run(case.input, case.answer, limit)
+    if is_verbose {
+      io.print_error(report.describe_run("{entries[solution].name}: {case.name}", limit, outcome))
+    }
+
+    outcome
+  })
+}
+
 // A child can't be given more than this program's own hard limit.
 fn check_room(room: Int) {
   if Process.resource_limit(:memory) is :ok(_, hard) and hard < room {
@@ -131,8 +183,23 @@ fn check_room(room: Int) {
   }
 }
 
+// Returns whether it found all that the teacher asked for.
+fn run_command_line() -> Bool {
+  // std/cli can't make PROGRAM optional, so a line that has none is read again without it.
+  line = cli.read<CommandLine>("memlimit") catch e {
+    if e.reason is not :too_few { fail e }
+    options = cli.read<Options>("memlimit")
+    list = options.solutions else fail e
+    return run_list(options, list.path()).is_success()
+  }
+
+  run(line.options, line.program.text(), line.arguments.texts()) is :measured(_)
+}
+
 fn main() -> u8 {
-  options = cli.read<Options>("memlimit") catch e { return cli.report(e) }
-  verdict = run(options) catch e { return io.report(2, "memlimit: {e}") }
-  if verdict is :measured(_) { 0 } else { 1 }
+  is_success = run_command_line() catch e {
+    return if e is cli.Error(mistake) { cli.report(mistake) } else { io.report(2, "memlimit: {e}") }
+  }
+
+  if is_success { 0 } else { 1 }
 }

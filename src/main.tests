@@ -185,3 +185,95 @@ test "any file of a case that's damaged from the start is named, and nothing is 
     }
   })
 }
+
+const on_list = "--cases cases --room 4M --step 1M --repeats 2 --solutions list"
+
+test "a list gets a limit, and each of its commands gets its own arguments" {
+  with_solution(right, () => {
+    write_file("list", "accept ann solve --step 'a b'\naccept bob solve\n")
+    expect run_command(on_list) == CommandResult {
+      exit_code: 0,
+      stdout: "ann: accepted, needs 1.0 MiB\nbob: accepted, needs 1.0 MiB\n"
+        + "Limit to set: 2 MiB (ulimit -v 2048)\n",
+    }
+
+    expect Exec.calls[..2] == [["solve", "--step", "a b"], ["solve"]]
+  })
+}
+
+test "a list exits with 1 if there's no limit, or a rejected solution isn't stopped" {
+  (more, margin, ending) = each(
+    ("", 301, "No limit: 5 MiB would be above --room.\n"),
+    ("accept bug crash", 25, "No limit: an accepted solution has no figure.\n"),
+    ("reject lean solve", 0, "not stopped\nLimit to set: 1 MiB (ulimit -v 1024)\n"),
+    ("reject bug crash", 300, "raise --room.\nLimit to set: 4 MiB (ulimit -v 4096)\n"),
+  )
+  with_solution(right, () => {
+    Exec.register("crash", Script { code: 1 })
+    write_file("list", "accept ann solve\n{more}")
+    result = run_command("{on_list} --margin {margin}")
+    expect result.exit_code == 1 and result.stdout.ends_with(ending) and result.stderr == ""
+  })
+}
+
+test "--verbose begins each run's line with its solution's name" {
+  with_solution(right, () => {
+    write_file("list", "accept 'Ann Lee' solve ann\nreject hog solve hog\n")
+    lines = run_command("{on_list} -v").stderr.lines().map(line => copy line)
+    expect lines.size == Exec.calls.size
+      and lines[0].starts_with("Ann Lee: a.in at 4 MiB: passed, ")
+    for at, line in lines {
+      expect line.starts_with(
+        if Exec.calls[at][1] == "ann" { "Ann Lee: a.in" } else { "hog: a.in" }
+      )
+    }
+  })
+}
+
+test "--timeout is for every solution in a list" {
+  with_solution(right, () => {
+    Exec.register("dawdle", Script { steps: [:sleep(500ms), :stdout("42\n")] })
+    write_file("list", "accept ann solve\naccept bob dawdle\n")
+    expect run_command("{on_list} --timeout 520ms").exit_code == 0
+    expect run_command("{on_list} --timeout 480ms").stdout.contains("2 runs: ran out of time")
+  })
+}
+
+test "a mistake in a list or its options is found before any run" {
+  (arguments, list, message) = each(
+    (on_list, "accept ann solve\n\n# Again\nreject ann solve\n", "line 4"),
+    (on_list, "reject hog solve\n", "accepts no solution"),
+    ("--cases cases --solutions nowhere", "", "\"nowhere\": no such file"),
+    ("--cases cases --solutions lonely", "", "\"lonely\""),
+    ("--cases lonely --solutions list", "accept ann solve", "\"a.in\" has no answer"),
+    ("{on_list} solve", "accept ann solve", "can't be given with a command"),
+    ("--cases cases --margin 25 solve", "", "--margin needs --solutions"),
+    ("{on_list} --margin -1", "accept ann solve", "0 or more"),
+    ("{on_list} --margin 2.5", "accept ann solve", "has to be an integer"),
+  )
+  with_solution(right, () => {
+    write_file("list", list)
+    result = run_command(arguments)
+    expect result.exit_code == 2 and result.stdout == "" and Exec.calls.is_empty()
+    expect result.stderr.contains(message)
+  })
+}
+
+test "so is a --room above the shell's own hard limit" {
+  with_solution(right, () => {
+    write_file("list", "accept ann solve")
+    Process.resource_limit.answer_next(:ok(2 << 20, 2 << 20))
+    expect run_command(on_list).exit_code == 2 and Exec.calls.is_empty()
+  })
+}
+
+test "a program that can't be started is found before anything is short of room" {
+  with_solution(right, () => {
+    write_file("list", "accept ann solve\naccept bob solve\nreject hog missing\n")
+    result = run_command("{on_list} -v")
+    expect result.exit_code == 2 and result.stdout == ""
+    lines = result.stderr.lines().map(line => copy line.cut(',').0)
+    expect lines[..2] == ["ann: a.in at 4 MiB: passed", "bob: a.in at 4 MiB: passed"]
+    expect lines.size == 3 and lines[2].starts_with("memlimit: can't run missing")
+  })
+}
