@@ -16,6 +16,14 @@ for trick in exit hop hang kill-parent stop-parent; do
   flock -n lock true || fail "$trick: something outlived the tool"
 done
 
+# The same goes for the runs of different solutions.
+for trick in exit hop kill-parent; do echo "accept $trick ./escape $trick"; done > list
+expect_exit 0 --timeout 2s --repeats 2 --step 8M --room 64M --solutions list
+expect_text '^Limit to set: 20 MiB'
+[ ! -e overlapped ] || fail "a list: a run began while another was alive"
+[ ! -e misbound ] || fail "a list: the limit wasn't the solution's alone"
+flock -n lock true || fail "a list: something outlived the tool"
+
 # Nor does anything outlive a tool that's killed.
 for signal in TERM KILL; do
   rm started
