@@ -2,7 +2,7 @@
 // position in the list.
 import ./roster { Role }
 import ./runs { History, Outcome, Run }
-import ./search { Findings, Plan, Step, Verdict }
+import ./search { Findings, Plan, Step, Verdict, is_checked, is_fair, is_within_room }
 
 const mib = 1 << 20
 
@@ -26,7 +26,102 @@ pub fn Assessment.is_success(self) -> Bool {
     and @standings.all(standing => standing.role is :accept or standing.stopped_by is not none)
 }
 
-data Trial { solution: Int, input: Int, run: Run }
+pub data Trial { solution: Int, input: Int, run: Run }
+
+// It's the lowest whole number of MiB that has the margin over every accepted figure.
+spec fn is_figure_plus_margin(whole_mib: Int, margin: Int, standings: [Standing]) -> Bool {
+  (every standing in standings {
+    standing.role is :reject
+      or (standing.findings.verdict is :measured(figure)
+        and whole_mib * mib * 100 >= figure.limit * (100 + margin))
+  })
+    and any standing in standings {
+      standing.role is :accept
+        and standing.findings.verdict is :measured(figure)
+        and (whole_mib - 1) * mib * 100 < figure.limit * (100 + margin)
+    }
+}
+
+// A limit can't be refused without cause either.
+spec fn is_fair_ruling(ruling: Ruling, margin: Int, room: Int, standings: [Standing]) -> Bool {
+  match ruling {
+    :limit(limit) => 0 < limit <= room
+      and limit % mib == 0
+      and is_figure_plus_margin(limit / mib, margin, standings)
+    :above_room(whole_mib) =>
+      whole_mib * mib > room and is_figure_plus_margin(whole_mib, margin, standings)
+    :no_figure => any standing in standings {
+      standing.role is :accept and standing.findings.verdict is not :measured(_)
+    }
+  }
+}
+
+// Every input passed repeatedly at exactly this limit, and never failed at it or above.
+spec fn lets_through(limit: Int, plan: Plan, histories: [History]) -> Bool {
+  every history in histories {
+    history.runs.count(run => run.limit == limit and run.passed()) >= plan.repeats
+      and every run in history.runs { run.passed() or run.limit < limit }
+  }
+}
+
+spec fn has_passed_at(limit: Int, history: History) -> Bool {
+  history.runs.any(run => run.limit == limit and run.passed())
+}
+
+// It failed at this limit repeatedly and every time, and passed with room after each failure.
+spec fn is_starved(limit: Int, plan: Plan, history: History) -> Bool {
+  not has_passed_at(limit, history)
+    and history.runs.count(run => run.limit == limit and not run.passed()) >= plan.repeats
+    and is_checked(history, plan.room)
+}
+
+// The input that's named stops the solution, and none before it does. If none is named, none does.
+spec fn is_first_starved(stopped_by: Int?, limit: Int, plan: Plan, histories: [History]) -> Bool {
+  match stopped_by {
+    some(input) => 0 <= input < histories.size
+      and is_starved(limit, plan, histories[input])
+      and every earlier in 0..input { has_passed_at(limit, histories[earlier]) }
+    none => every history in histories { has_passed_at(limit, history) }
+  }
+}
+
+// What's known of a solution with a figure, once it has been tried at a limit.
+spec fn was_tried(role: Role, figure: Int, limit: Int, plan: Plan, histories: [History]) -> Bool {
+  match role {
+    :accept => figure > limit or lets_through(limit, plan, histories)
+    :reject => is_first_starved(first_without_pass(histories, limit), limit, plan, histories)
+  }
+}
+
+spec fn is_settled(
+  verdict: Verdict,
+  role: Role,
+  tried: Int?,
+  plan: Plan,
+  histories: [History],
+) -> Bool {
+  is_fair(verdict, plan, histories)
+    and if verdict is :measured(figure) and tried is some(limit) {
+      was_tried(role, figure.limit, limit, plan, histories)
+    }
+}
+
+// The runs that were made of one solution on one input, in order.
+spec fn runs_made(solution: Int, input: Int) -> [Run] {
+  attempt.calls.flat_map(call => {
+    if call.result is some(trial) and trial.solution == solution and trial.input == input {
+      [trial.run]
+    } else {
+      []
+    }
+  })
+}
+
+spec fn is_full_record(records: [List<History>]) -> Bool {
+  every solution, histories in records {
+    every input, history in histories { history.runs == runs_made(solution, input) }
+  }
+}
 
 // Calls `try_input` with a solution, an input and a limit, one run after another.
 pub fn assess<E>(
@@ -38,9 +133,61 @@ pub fn assess<E>(
 ) -> Assessment {
   require inputs > 0 and roles.has(:accept)
 
+  // Every solution is measured by the rules for one, over all of its runs.
+  claim if succeeds {
+    result.standings.size == roles.size and every solution, standing in result.standings {
+      standing.role == roles[solution]
+        and standing.findings.histories.size == inputs
+        and is_fair(standing.findings.verdict, plan, standing.findings.histories)
+    }
+  }
+
+  claim if succeeds {
+    is_fair_ruling(result.ruling, margin, plan.room, result.standings)
+  }
+
+  // However the limit was chosen, it was seen to let every accepted solution through.
+  claim if succeeds and result.ruling is :limit(limit) {
+    every standing in result.standings {
+      standing.role is :reject or lets_through(limit, plan, standing.findings.histories)
+    }
+  }
+
+  // A solution is called stopped just if it's a rejected one, and memory stopped it at the limit.
+  claim if succeeds {
+    every standing in result.standings {
+      if result.ruling is :limit(limit)
+          and standing.role is :reject
+          and standing.findings.verdict is :measured(_) {
+        is_first_starved(standing.stopped_by, limit, plan, standing.findings.histories)
+      } else {
+        standing.stopped_by is none
+      }
+    }
+  }
+
+  // Each solution's history of each input is exactly the runs that were made of it, in order.
+  claim if succeeds {
+    every solution, standing in result.standings {
+      every input, history in standing.findings.histories {
+        history.runs == runs_made(solution, input)
+      }
+    }
+  }
+
+  claim every attempt returned trial {
+    0 <= trial.solution < roles.size and 0 <= trial.input < inputs
+  }
+
+  claim before attempt(solution, input, limit, _) {
+    0 <= solution < roles.size and 0 <= input < inputs and 0 < limit <= plan.room
+  }
+
   // Each solution's first run comes early, so that one that can't be started wastes little time.
   var records = List.filled(roles.size, List.filled(inputs, History {}))
   for solution in 0..roles.size {
+    invariant is_full_record(records)
+
     records[solution][0].runs.push(attempt(solution, 0, plan.room, try_input).run)
   }
 
@@ -48,8 +195,20 @@ pub fn assess<E>(
   // a failure there can raise an accepted figure, and so the limit.
   var tried: Int? = none
   loop {
+    invariant is_full_record(records)
+
     var standings = List<Standing>()
     for solution, role in roles {
+      invariant is_full_record(records)
+      invariant standings.size == solution and every done, standing in standings {
+        standing.role == roles[done]
+          and standing.stopped_by is none
+          and standing.findings.histories == records[done]
+          and is_settled(
+            standing.findings.verdict, standing.role, tried, plan, standing.findings.histories,
+          )
+      }
+
       verdict = finish_round(plan, solution, role, tried, edit records[solution], try_input)
       findings = Findings { verdict, histories: records[solution] }
       standings.push(Standing { role, findings, stopped_by: none })
@@ -74,7 +233,29 @@ fn finish_round<E>(
   edit histories: List<History>,
   try_input: fn(Int, Int, Int) -> Outcome fails E,
 ) -> Verdict {
+  proved require histories.size > 0 and is_within_room(histories, plan.room)
+  proved require if tried is some(limit) { 0 < limit <= plan.room }
+  claim histories.size == old histories.size and is_within_room(histories, plan.room)
+  claim if succeeds { is_settled(result, role, tried, plan, histories) }
+  claim if succeeds {
+    every input, history in histories {
+      history.runs == (old histories)[input].runs + runs_made(solution, input)
+    }
+  }
+
+  claim every attempt returned trial {
+    trial.solution == solution and 0 <= trial.input < histories.size
+  }
+
+  claim before attempt(which, input, limit, _) {
+    which == solution and 0 <= input < old histories.size and 0 < limit <= plan.room
+  }
+
   loop {
+    invariant every input, history in histories {
+      history.runs == (old histories)[input].runs + runs_made(solution, input)
+    }
+
     match next_step(plan, role, tried, histories) {
       :run(input, limit) => {
         trial = attempt(solution, input, limit, try_input)
@@ -92,11 +273,20 @@ fn attempt<E>(
   limit: Int,
   try_input: fn(Int, Int, Int) -> Outcome fails E,
 ) -> Trial {
+  claim if succeeds {
+    (result.solution, result.input, result.run.limit) == (solution, input, limit)
+  }
+
   Trial { solution, input, run: Run { limit, outcome: try_input(solution, input, limit) } }
 }
 
 // The search goes first, so a run at the limit is followed up like any other of its runs.
 fn next_step(plan: Plan, role: Role, tried: Int?, histories: [History]) -> Step {
+  proved require histories.size > 0 and is_within_room(histories, plan.room)
+  proved require if tried is some(limit) { 0 < limit <= plan.room }
+  claim if result is :run(input, limit) { 0 <= input < histories.size and 0 < limit <= plan.room }
+  claim if result is :done(verdict) { is_settled(verdict, role, tried, plan, histories) }
+
   step = search.next_step(plan, histories)
   :done(:measured(figure)) = step else return step
   limit = tried else return step
@@ -131,6 +321,13 @@ fn Standing.judged_at(self, limit: Int) -> Standing {
 
 // The highest accepted figure plus the margin, rounded up to a whole MiB.
 fn choose_limit(standings: [Standing], margin: Percent, room: Int) -> Ruling {
+  proved require standings.any(standing => standing.role is :accept)
+  proved require every standing in standings {
+    if standing.findings.verdict is :measured(figure) { figure.limit > 0 }
+  }
+
+  claim is_fair_ruling(result, margin, room, standings)
+
   var highest = 0
   for standing in standings {
     if standing.role is :reject { continue }

@@ -141,6 +141,22 @@ fn measure_solution(plan: Plan, solution: Solution, loaded: [Case], is_verbose: 
 }
 
 fn run_list(options: Options, list: Path) -> Assessment {
+  // There's one assessment, on the teacher's terms, of her whole list on all her cases, and the
+  // report is of that assessment.
+  claim assess_solutions.calls.size <= 1
+  claim never uses Solution.run except [assess_solutions]
+  claim before assess_solutions(plan, margin, entries, _, loaded, _) {
+    (plan.room, plan.step) == (options.room.bytes, options.step.bytes)
+      and plan.repeats == options.repeats
+      and margin == (options.margin else 25)
+      and roster.parse returned entries
+      and cases.load returned loaded
+  }
+
+  claim before report.render_assessment(assessment, _, _, _) {
+    assess_solutions returned assessment
+  }
+
   plan = options.plan()
   check_room(plan.room)
   entries = roster.parse(io.read(list))
@@ -156,6 +172,14 @@ fn run_list(options: Options, list: Path) -> Assessment {
   assessment
 }
 
+spec fn was_made(trial: assignment.Trial, solutions: [Solution], loaded: [Case]) -> Bool {
+  any Solution.run(solution, path, answer, limit) returned outcome {
+    solution == solutions[trial.solution]
+      and is_case(loaded[trial.input], path, answer)
+      and trial.run == Run { limit, outcome }
+  }
+}
+
 fn assess_solutions(
   plan: Plan,
   margin: Percent,
@@ -164,6 +188,24 @@ fn assess_solutions(
   loaded: [Case],
   is_verbose: Bool,
 ) -> Assessment {
+  require solutions.size == entries.size
+
+  // The assessment's trials are the solutions' runs, one for one and in order.
+  claim if succeeds {
+    assignment.attempt.calls.map(call => call.result?.run.outcome)
+      == Solution.run.calls.map(call => call.result)
+  }
+
+  // Each trial is a run of its own solution, on its own input and under its own limit.
+  claim if succeeds {
+    not any assignment.attempt returned trial { not was_made(trial, solutions, loaded) }
+  }
+
+  claim if succeeds {
+    result.standings.size == entries.size
+      and every at, standing in result.standings { standing.role == entries[at].role }
+  }
+
   roles = entries.map(entry => entry.role)
   assignment.assess(plan, margin, roles, loaded.size, (solution, input, limit) => {
     case = loaded[input]

@@ -98,7 +98,7 @@ spec fn is_rare_crash(limit: Int, plan: Plan, history: History) -> Bool {
 }
 
 // After each failure, the same input passed with plenty of room.
-spec fn is_checked(history: History, room: Int) -> Bool {
+pub spec fn is_checked(history: History, room: Int) -> Bool {
   every i, run in history.runs {
     run.passed() or any j in i + 1..history.runs.size {
       history.runs[j].limit == room and history.runs[j].passed()
@@ -107,7 +107,7 @@ spec fn is_checked(history: History, room: Int) -> Bool {
 }
 
 // A verdict needs its evidence, and so a figure can't be refused without cause either.
-spec fn is_fair(verdict: Verdict, plan: Plan, histories: [History]) -> Bool {
+pub spec fn is_fair(verdict: Verdict, plan: Plan, histories: [History]) -> Bool {
   match verdict {
     :measured(figure) => is_safe(figure.limit, plan, histories)
       and is_tight(figure, plan, histories)
@@ -127,7 +127,7 @@ spec fn is_fair(verdict: Verdict, plan: Plan, histories: [History]) -> Bool {
   }
 }
 
-spec fn is_within_room(histories: [History], room: Int) -> Bool {
+pub spec fn is_within_room(histories: [History], room: Int) -> Bool {
   every history in histories {
     every run in history.runs { 0 < run.limit <= room }
   }
