@@ -35,10 +35,44 @@ The report looks like this:
 | `--step SIZE` | 64K | how closely to find the limit |
 | `--repeats N` | 5 | how many times each input has to pass |
 | `--timeout TIME` | 10s | how long one run may take, with or without room |
+| `--solutions FILE` | | a list of solutions to find one limit for, in place of a command |
+| `--margin PERCENT` | 25 | what to add to a list's highest accepted figure |
 | `-v` | | print each run as it ends |
 
 Options go before the solution's command. It exits with 0 if it found a limit, 1 if the solution is
 broken or flaky, and 2 if it couldn't do the job.
+
+## One limit for a whole assignment
+List the solutions that should get through, and those that shouldn't, each with a name and a command:
+
+    # Week 3
+    accept ann python3 -c 'print(sum(range(int(input()))))'
+    reject hog python3 -c 'print(sum(list(range(int(input())))))'
+
+With that in the file week3, `out/memlimit --cases cases --solutions week3` prints something like:
+
+    ann: accepted, needs 11.5 MiB
+    hog: rejected, needs 54.9 MiB, stopped by big.in
+    Limit to set: 15 MiB (ulimit -v 15360)
+
+Spaces, tabs and CRs separate words, and text in single or double quotes is kept whole. Nothing else is
+special, and commands run in your working folder. Blank lines and lines that begin with `#` are skipped.
+Names have to differ, and at least one solution has to be accepted.
+
+Each solution is measured as it would be alone. The limit is the highest accepted figure plus
+`--margin`, rounded up to a whole MiB, and every solution with a figure is then tried at exactly that:
+- An accepted one has to pass every input `--repeats` times.
+- A rejected one is **stopped** if an input fails there every time, in at least `--repeats` runs. The
+  report names the first such input.
+- A failure above a solution's figure raises the figure or makes it flaky. If that changes the limit,
+  the new one is tried too.
+
+A broken or flaky solution has no figure, and its own report is shown below its line. There's no limit
+if that's an accepted one, or if the limit would be above `--room`. A rejected one with no figure isn't
+stopped. With `-v`, each run's line begins with its solution's name.
+
+It exits with 0 if there's a limit and every rejected solution is stopped, and otherwise with 1. If it
+couldn't do the job, it exits with 2 and prints no report.
 
 ## How it decides
 1. Every input runs five times with plenty of room. A failure with that much, now or later, ends the
@@ -65,7 +99,7 @@ that if the failure it quotes is a SIGSEGV, and a longer `--timeout` if it ran o
 
 Leave some margin, and then try the limit that you chose, by giving it as both `--room` and `--step`.
 Few limits above the figure are tried, and a program with threads can fail with more room, because
-its runtime then reserves more.
+its runtime then reserves more. `--solutions` adds the margin and tries the limit for you.
 
 This isn't a sandbox. The solution runs as you, in your working folder, and files that it writes stay
 there. Don't run it as root, who may be able to raise the limit.
@@ -113,13 +147,30 @@ They're about the runs that were made, and don't promise that another run will g
   with no more than half of that plus a step. And at no limit from that half up did it fail
   `--repeats` times.
 
+**A list**
+- It uses the `--room`, `--step`, `--repeats` and `--margin` that you gave, and every solution and case
+  that was loaded.
+- Each solution's record is the runs that were really made of it, including those at the limit. All that's
+  said above of a run, a figure and no figure holds over that whole record, and no run begins until the
+  last one is over, whichever solution's it was.
+- You're only given a limit if every accepted solution passed every input at least `--repeats` times at
+  exactly that limit, and never failed at it or above.
+- The limit is the highest accepted figure plus the margin, rounded up to a whole MiB. There's none
+  exactly when an accepted solution has no figure, or it would be above `--room`.
+- A solution is only called stopped if there's a limit, and it's a rejected one with a figure. The input
+  that's named failed at the limit every time, in at least `--repeats` runs, and passed with plenty of
+  room after each failure. Every input before it passed at the limit at least once.
+- If such a solution isn't stopped, every input passed at the limit at least once.
+
 ## What's only tested
-- That the tool comes to a verdict at all: that the search ends, and that it doesn't give up with
-  exit code 2 for no reason.
+- That the tool comes to a verdict at all: that the search ends, that a list's limit settles, and that
+  it doesn't give up with exit code 2 for no reason.
 - That a solution which exits in time isn't taken for one that hung, even if you suspend the tool.
 - That the number of runs grows in step with the number of inputs.
 - Finding the cases, reading each NAME.out as the answer to its NAME.in, and passing on the solution's
   command.
+- Reading a list, and giving each of its solutions its own name and command.
+- That a program in a list that can't be started is found before any is short of room.
 - That an answer has to be a regular file, and that a lost or unusable input or answer is named.
 - That a verdict comes with nothing on standard error, unless you give `-v`.
 - The report's words, advice and numbers, and the exit code. The proofs stop at the findings that the
