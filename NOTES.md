@@ -74,3 +74,4 @@ With `--solutions`:
   an input doesn't.
 - The limit needn't be a multiple of `--step`, so a figure that's moved by a run there needn't be
   either. A rejected solution's figure can also fall, if it passes at a limit less than a step below.
+  Either way, an input failed at most a step below the figure.
