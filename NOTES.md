@@ -1,7 +1,9 @@
 # Notes
 
 ## Open questions about the spec
-None.
+- What should happen when an accepted solution needs more than `--at-most`? The ticket makes the limit
+  SIZE even then, but that would shut the solution out, which rule 10 forbids. Rule 10 is kept: the
+  report ends with "No limit: an accepted solution needs more than --at-most.", and the exit code is 1.
 
 ## Rules that must always hold
 1. A solution that fails even once with plenty of room never gets a memory figure.
@@ -21,6 +23,7 @@ None.
     plenty of room.
 12. These rules hold for every solution in a list, over all of its runs. Nothing from one solution is
     alive when another runs.
+13. The limit to set is never above `--at-most`.
 
 ## Other rules that a user would notice
 - Plenty of room is 4 GiB of address space unless `--room` says otherwise, so that a runaway leak is
@@ -75,3 +78,8 @@ With `--solutions`:
 - The limit needn't be a multiple of `--step`, so a figure that's moved by a run there needn't be
   either. A rejected solution's figure can also fall, if it passes at a limit less than a step below.
   Either way, an input failed at most a step below the figure.
+- A limit that's cut to `--at-most` is tried like any other, and the uncut one isn't tried.
+- `--at-most` only costs the limit if an accepted solution failed at that size or above. If its figure
+  is higher just because of a coarse `--step`, it's tried there, and its figure falls if it passes.
+- If an accepted solution has no figure, that's the reason given for no limit, even if another needs
+  more than `--at-most`.
