@@ -8,10 +8,14 @@ const mib = 1 << 20
 
 pub type Percent = Int where it >= 0, "must be 0 or more"
 
+// The highest limit that the teacher's judge will take, in bytes.
+pub type Ceiling = Int where it >= mib and it % mib == 0
+
 pub type Ruling =
-  | limit(Int)
-  | no_figure              // An accepted solution is broken or flaky.
-  | above_room(mib: i128)  // A large margin can take it beyond an Int.
+  | limit(Int, is_cut: Bool)  // It's cut if the whole margin would take it above the ceiling.
+  | above_ceiling             // An accepted solution failed at the ceiling or above.
+  | no_figure                 // An accepted solution is broken or flaky.
+  | above_room(mib: i128)     // A large margin can take it beyond an Int.
 
 pub data Standing {
   role: Role,
@@ -22,7 +26,7 @@ pub data Standing {
 pub data Assessment { ruling: Ruling, standings: List<Standing> }
 
 pub fn Assessment.is_success(self) -> Bool {
-  @ruling is :limit(_)
+  @ruling is :limit(_, _)
     and @standings.all(standing => standing.role is :accept or standing.stopped_by is not none)
 }
 
@@ -42,14 +46,57 @@ spec fn is_figure_plus_margin(whole_mib: Int, margin: Int, standings: [Standing]
     }
 }
 
+spec fn has_every_figure(standings: [Standing]) -> Bool {
+  every standing in standings {
+    standing.role is :reject or standing.findings.verdict is :measured(_)
+  }
+}
+
+// It's the highest accepted figure plus the margin, and that's within any ceiling.
+spec fn fits_uncut(whole_mib: Int, margin: Int, ceiling: Int?, standings: [Standing]) -> Bool {
+  is_figure_plus_margin(whole_mib, margin, standings)
+    and if ceiling is some(most) { whole_mib * mib <= most }
+}
+
+// It's the ceiling, and an accepted figure plus the margin is above that.
+spec fn is_cut_to_fit(limit: Int, margin: Int, ceiling: Int?, standings: [Standing]) -> Bool {
+  ceiling == limit and has_every_figure(standings) and any standing in standings {
+    standing.role is :accept
+      and standing.findings.verdict is :measured(figure)
+      and limit * 100 < figure.limit * (100 + margin)
+  }
+}
+
+spec fn has_failed_from(limit: Int, histories: [History]) -> Bool {
+  any history in histories {
+    any run in history.runs { run.limit >= limit and not run.passed() }
+  }
+}
+
 // A limit can't be refused without cause either.
-spec fn is_fair_ruling(ruling: Ruling, margin: Int, room: Int, standings: [Standing]) -> Bool {
+spec fn is_fair_ruling(
+  ruling: Ruling,
+  margin: Int,
+  ceiling: Int?,
+  room: Int,
+  standings: [Standing],
+) -> Bool {
   match ruling {
-    :limit(limit) => 0 < limit <= room
+    :limit(limit, is_cut) => 0 < limit <= room
       and limit % mib == 0
-      and is_figure_plus_margin(limit / mib, margin, standings)
-    :above_room(whole_mib) =>
-      whole_mib * mib > room and is_figure_plus_margin(whole_mib, margin, standings)
+      and if is_cut {
+        is_cut_to_fit(limit, margin, ceiling, standings)
+      } else {
+        fits_uncut(limit / mib, margin, ceiling, standings)
+      }
+    :above_room(whole_mib) => whole_mib * mib > room
+      and (fits_uncut(whole_mib, margin, ceiling, standings)
+        or is_cut_to_fit(whole_mib * mib, margin, ceiling, standings))
+    :above_ceiling => ceiling is some(most)
+      and has_every_figure(standings)
+      and any standing in standings {
+        standing.role is :accept and has_failed_from(most, standing.findings.histories)
+      }
     :no_figure => any standing in standings {
       standing.role is :accept and standing.findings.verdict is not :measured(_)
     }
@@ -86,9 +133,15 @@ spec fn is_first_starved(stopped_by: Int?, limit: Int, plan: Plan, histories: [H
 }
 
 // What's known of a solution with a figure, once it has been tried at a limit.
-spec fn was_tried(role: Role, figure: Int, limit: Int, plan: Plan, histories: [History]) -> Bool {
+spec fn was_tried(
+  role: Role,
+  failed_at: Int,
+  limit: Int,
+  plan: Plan,
+  histories: [History],
+) -> Bool {
   match role {
-    :accept => figure > limit or lets_through(limit, plan, histories)
+    :accept => failed_at >= limit or lets_through(limit, plan, histories)
     :reject => is_first_starved(first_without_pass(histories, limit), limit, plan, histories)
   }
 }
@@ -102,7 +155,7 @@ spec fn is_settled(
 ) -> Bool {
   is_fair(verdict, plan, histories)
     and if verdict is :measured(figure) and tried is some(limit) {
-      was_tried(role, figure.limit, limit, plan, histories)
+      was_tried(role, figure.failed_at, limit, plan, histories)
     }
 }
 
@@ -127,6 +180,7 @@ spec fn is_full_record(records: [List<History>]) -> Bool {
 pub fn assess<E>(
   plan: Plan,
   margin: Percent,
+  ceiling: Ceiling?,
   roles: [Role],
   inputs: Size,
   try_input: fn(Int, Int, Int) -> Outcome fails E,
@@ -143,11 +197,11 @@ pub fn assess<E>(
   }
 
   claim if succeeds {
-    is_fair_ruling(result.ruling, margin, plan.room, result.standings)
+    is_fair_ruling(result.ruling, margin, ceiling, plan.room, result.standings)
   }
 
   // However the limit was chosen, it was seen to let every accepted solution through.
-  claim if succeeds and result.ruling is :limit(limit) {
+  claim if succeeds and result.ruling is :limit(limit, _) {
     every standing in result.standings {
       standing.role is :reject or lets_through(limit, plan, standing.findings.histories)
     }
@@ -156,7 +210,7 @@ pub fn assess<E>(
   // A solution is called stopped just if it's a rejected one, and memory stopped it at the limit.
   claim if succeeds {
     every standing in result.standings {
-      if result.ruling is :limit(limit)
+      if result.ruling is :limit(limit, _)
           and standing.role is :reject
           and standing.findings.verdict is :measured(_) {
         is_first_starved(standing.stopped_by, limit, plan, standing.findings.histories)
@@ -214,8 +268,8 @@ pub fn assess<E>(
       standings.push(Standing { role, findings, stopped_by: none })
     }
 
-    ruling = choose_limit(standings, margin, plan.room)
-    :limit(limit) = ruling else return Assessment { ruling, standings }
+    ruling = choose_limit(standings, margin, ceiling, plan.room)
+    :limit(limit, _) = ruling else return Assessment { ruling, standings }
     if tried == limit {
       return Assessment { ruling, standings: standings.map(standing => standing.judged_at(limit)) }
     }
@@ -291,7 +345,7 @@ fn next_step(plan: Plan, role: Role, tried: Int?, histories: [History]) -> Step 
   :done(:measured(figure)) = step else return step
   limit = tried else return step
   needs_a_run = match role {
-    :accept if figure.limit > limit => none  // It has failed there, so the limit has to rise.
+    :accept if figure.failed_at >= limit => none  // The limit has to rise, or be withdrawn.
     :accept => input_to_confirm(plan, histories, limit)
     :reject => input_to_starve(plan, histories, limit)
   }
@@ -319,22 +373,28 @@ fn Standing.judged_at(self, limit: Int) -> Standing {
   Standing { ..self, stopped_by: first_without_pass(@findings.histories, limit) }
 }
 
-// The highest accepted figure plus the margin, rounded up to a whole MiB.
-fn choose_limit(standings: [Standing], margin: Percent, room: Int) -> Ruling {
+// The highest accepted figure plus the margin, rounded up to a whole MiB and cut to any ceiling.
+fn choose_limit(standings: [Standing], margin: Percent, ceiling: Ceiling?, room: Int) -> Ruling {
   proved require standings.any(standing => standing.role is :accept)
   proved require every standing in standings {
     if standing.findings.verdict is :measured(figure) { figure.limit > 0 }
   }
 
-  claim is_fair_ruling(result, margin, room, standings)
+  claim is_fair_ruling(result, margin, ceiling, room, standings)
 
-  var highest = 0
+  var highest = 0, highest_failure = 0
   for standing in standings {
     if standing.role is :reject { continue }
     :measured(figure) = standing.findings.verdict else return :no_figure
     highest = max(highest, figure.limit)
+    highest_failure = max(highest_failure, figure.failed_at)
   }
 
-  whole_mib = (i128(highest) * (i128(margin) + 100) + 100 * mib - 1) / (100 * mib)
-  if whole_mib > room / mib { :above_room(whole_mib) } else { :limit(Int(whole_mib) * mib) }
+  // Only a failure rules the ceiling out. A figure can be up to a step more than a solution needs.
+  if ceiling is some(most) and highest_failure >= most { return :above_ceiling }
+
+  uncut_mib = (i128(highest) * (i128(margin) + 100) + 100 * mib - 1) / (100 * mib)
+  whole_mib = if ceiling is some(most) { min(uncut_mib, i128(most / mib)) } else { uncut_mib }
+  if whole_mib > room / mib { return :above_room(whole_mib) }
+  :limit(Int(whole_mib) * mib, is_cut: whole_mib < uncut_mib)
 }

@@ -8,14 +8,14 @@ fn outcome_of(passes: Bool) -> Outcome {
 
 // Assesses solutions that pass whenever `passes` says so, given the solution, input and limit.
 fn assess_fakes(roles: [Role], inputs: Size, passes: fn(Int, Int, Int) -> Bool) -> Assessment {
-  assess(usual, 25, roles, inputs, (solution, input, limit) => {
+  assess(usual, 25, none, roles, inputs, (solution, input, limit) => {
     outcome_of(passes(solution, input, limit))
   })
 }
 
-fn ruling_for(need: Int, margin: Percent, room: Int) -> Ruling {
+fn ruling_for(need: Int, margin: Percent, room: Int, ceiling: Ceiling? = none) -> Ruling {
   plan = Plan { ..usual, room }
-  assess(plan, margin, [:accept], 1, (_, _, limit) => outcome_of(limit >= need)).ruling
+  assess(plan, margin, ceiling, [:accept], 1, (_, _, limit) => outcome_of(limit >= need)).ruling
 }
 
 fn Assessment.figures(self) -> List<Int?> {
@@ -32,18 +32,18 @@ test "the limit comes from the highest accepted figure" {
   })
 
   expect assessment.figures() == [8 * mib, 40 * mib, 20 * mib, 12 * mib]
-  expect assessment.ruling == :limit(25 * mib)
+  expect assessment.ruling == :limit(25 * mib, is_cut: false)
 }
 
 // The margin is added to the exact figure, and the sum is rounded up.
-expect ruling_for(20 * mib, 0, usual.room) == :limit(20 * mib)
-expect ruling_for(20 * mib + 1, 0, usual.room) == :limit(21 * mib)
-expect ruling_for(20 * mib + 1, 10, usual.room) == :limit(23 * mib)
-expect ruling_for(1, 25, usual.room) == :limit(mib)
-expect ruling_for(mib + 1, 88, usual.room) == :limit(2 * mib)
+expect ruling_for(20 * mib, 0, usual.room) == :limit(20 * mib, is_cut: false)
+expect ruling_for(20 * mib + 1, 0, usual.room) == :limit(21 * mib, is_cut: false)
+expect ruling_for(20 * mib + 1, 10, usual.room) == :limit(23 * mib, is_cut: false)
+expect ruling_for(1, 25, usual.room) == :limit(mib, is_cut: false)
+expect ruling_for(mib + 1, 88, usual.room) == :limit(2 * mib, is_cut: false)
 
 // The limit may be as high as the room, and no higher.
-expect ruling_for(20 * mib, 25, 25 * mib) == :limit(25 * mib)
+expect ruling_for(20 * mib, 25, 25 * mib) == :limit(25 * mib, is_cut: false)
 expect ruling_for(20 * mib, 25, 25 * mib - 4096) == :above_room(25)
 
 expect ruling_for(200 * mib, Int.max_value(), usual.room)
@@ -56,7 +56,8 @@ test "the others are still measured after a broken one, and only an accepted one
 
   expect assessment.standings[0].findings.verdict == :broken(0)
   expect assessment.figures() == [none, 8 * mib]
-  expect assessment.ruling == if role is :accept { :no_figure } else { :limit(10 * mib) }
+  expect assessment.ruling
+    == if role is :accept { :no_figure } else { :limit(10 * mib, is_cut: false) }
 }
 
 test "a missing figure is the reason, even if the limit would be above the room too" {
@@ -98,7 +99,7 @@ test "an accepted solution passes every input repeatedly at exactly the limit" {
     limit >= [8 * mib, 20 * mib][solution]
   })
 
-  expect assessment.ruling == :limit(25 * mib) and assessment.is_success()
+  expect assessment.ruling == :limit(25 * mib, is_cut: false) and assessment.is_success()
   for standing in assessment.standings {
     expect standing.findings.histories.map(history => history.passes_at(25 * mib)) == [5, 5, 5]
   }
@@ -127,7 +128,8 @@ test "a rejected solution that passes at the limit isn't stopped, whatever its f
     limit >= [20 * mib, need][solution] or limit == 25 * mib
   })
 
-  expect assessment.figures() == [20 * mib, need] and assessment.ruling == :limit(25 * mib)
+  expect assessment.figures() == [20 * mib, need]
+    and assessment.ruling == :limit(25 * mib, is_cut: false)
   expect assessment.standings[1].stopped_by is none and not assessment.is_success()
 }
 
@@ -140,7 +142,8 @@ test "nor is one that goes on to fail with plenty of room" {
   })
 
   expect assessment.standings[1].findings.verdict == :flaky(0)
-  expect assessment.standings[1].stopped_by is none and assessment.ruling == :limit(25 * mib)
+  expect assessment.standings[1].stopped_by is none
+    and assessment.ruling == :limit(25 * mib, is_cut: false)
 }
 
 // It needs 20 MiB, but can't run with exactly 25 or 33 MiB, or a little more.
@@ -155,14 +158,14 @@ test "each failure at the limit raises the figure, and the new limit is tried on
   })
 
   expect assessment.figures() == [40 * mib, 8 * mib, 34 * mib, 50 * mib]
-  expect assessment.ruling == :limit(43 * mib)
+  expect assessment.ruling == :limit(43 * mib, is_cut: false)
   expect assessment.standings.map(standing => standing.stopped_by) == [none, none, none, 0]
   expect assessment.standings[1].findings.histories.all(history => history.passes_at(43 * mib) == 5)
 }
 
 test "a limit that rises above the room is withdrawn, and stops nobody" {
   plan = Plan { ..usual, room: 32 * mib }
-  assessment = assess(plan, 25, [:reject, :accept], 1, (solution, _, limit) => {
+  assessment = assess(plan, 25, none, [:reject, :accept], 1, (solution, _, limit) => {
     outcome_of(if solution == 0 { limit >= 30 * mib } else { passes_between_gaps(limit) })
   })
 
@@ -174,7 +177,8 @@ test "a rejected solution's figure rises too, and the limit stays" {
     if solution == 0 { limit >= 20 * mib } else { passes_between_gaps(limit) }
   })
 
-  expect assessment.figures() == [20 * mib, 26 * mib] and assessment.ruling == :limit(25 * mib)
+  expect assessment.figures() == [20 * mib, 26 * mib]
+    and assessment.ruling == :limit(25 * mib, is_cut: false)
   expect assessment.standings[1].stopped_by == 0
 }
 
@@ -193,12 +197,63 @@ test "one crash at the limit, far above an accepted figure, leaves no limit" {
 
 test "a limit between two steps is still tried exactly" {
   plan = Plan { ..usual, step: 4 * mib }
-  assessment = assess(plan, 25, [:accept, :reject, :reject], 1, (solution, _, limit) => {
+  assessment = assess(plan, 25, none, [:accept, :reject, :reject], 1, (solution, _, limit) => {
     outcome_of(limit >= [20 * mib, 25 * mib, 25 * mib + 1][solution])
   })
 
   expect assessment.figures() == [20 * mib, 25 * mib, 28 * mib]
   expect assessment.standings.map(standing => standing.stopped_by) == [none, none, 0]
+}
+
+// A limit is only cut if it's above the ceiling, and the whole margin may go.
+expect ruling_for(20 * mib, 25, usual.room, each(25, 26) * mib) == :limit(25 * mib, is_cut: false)
+expect ruling_for(20 * mib, 25, usual.room, 24 * mib) == :limit(24 * mib, is_cut: true)
+expect ruling_for(20 * mib, 25, usual.room, 20 * mib) == :limit(20 * mib, is_cut: true)
+expect ruling_for(20 * mib, 0, usual.room, 20 * mib) == :limit(20 * mib, is_cut: false)
+expect ruling_for(1, Int.max_value(), usual.room, mib) == :limit(mib, is_cut: true)
+
+// It's the limit after the cut that has to be within the room.
+expect ruling_for(20 * mib, 400, 64 * mib, 64 * mib) == :limit(64 * mib, is_cut: true)
+expect ruling_for(20 * mib, 400, 64 * mib, 80 * mib) == :above_room(80)
+expect ruling_for(20 * mib, 400, 64 * mib, 200 * mib) == :above_room(100)
+
+// It's never cut to less than an accepted solution needs.
+expect ruling_for(each(20 * mib + 1, 40 * mib), each(0, 25), usual.room, 20 * mib) == :above_ceiling
+
+test "a missing figure is the reason, even if another solution needs more than the ceiling" {
+  broken = each(0, 1)
+  assessment = assess(usual, 25, 8 * mib, [:accept, :accept], 1, (solution, _, limit) => {
+    outcome_of(solution != broken and limit >= 20 * mib)
+  })
+
+  expect assessment.ruling == :no_figure
+}
+
+test "a limit that rises is cut too, unless it was the ceiling that failed" {
+  (ceiling, ruling, stopped_by) = each<(Int, Ruling, Int?)>(
+    (30 * mib, :limit(30 * mib, is_cut: true), 0),
+    (25 * mib, :above_ceiling, none),
+  )
+  assessment = assess(usual, 25, ceiling, [:reject, :accept], 1, (solution, _, limit) => {
+    outcome_of(if solution == 0 { limit >= 32 * mib } else { passes_between_gaps(limit) })
+  })
+
+  expect assessment.figures() == [32 * mib, 26 * mib] and assessment.ruling == ruling
+  expect assessment.standings[0].stopped_by == stopped_by
+}
+
+test "a ceiling less than a step below an accepted figure is tried before it's ruled out" {
+  plan = Plan { ..usual, step: 4 * mib }
+  (needs, figure, ruling) = each(
+    ([21 * mib, 22 * mib], 22 * mib, Ruling.limit(22 * mib, is_cut: true)),
+    ([21 * mib, 23 * mib], 24 * mib, Ruling.above_ceiling),
+    ([23 * mib, 21 * mib], 24 * mib, Ruling.above_ceiling),
+  )
+  assessment = assess(plan, 25, 22 * mib, [:accept], 2, (_, input, limit) => {
+    outcome_of(limit >= needs[input])
+  })
+
+  expect assessment.figures() == [figure] and assessment.ruling == ruling
 }
 
 // An input passes from `need` MiB on, except in its gap. In the first `spread` MiB it needs luck.
@@ -209,12 +264,27 @@ type Spread = Int where 0 <= it <= 3
 type Fakes = List<Fake> where 1 <= it.size <= 4
 data Tried { solution: Int, input: Int, limit: Int, passed: Bool }
 
-// The findings are compared with the test's own log of the runs.
-test "the limit and who it stops are true of the runs" (fakes: Fakes, margin: u8, seed: u64) {
-  plan = Plan { room: 32 * mib, step: [mib / 2, mib, 3 * mib][seed % 3], repeats: 2 }
-  roles = List.filled_by(fakes.size, at => if at == 0 { Role.accept } else { fakes[at].role })
+type CeilingMib = Int where 1 <= it <= 40
+
+fn plan_for(seed: u64) -> Plan {
+  Plan { room: 32 * mib, step: [mib / 2, mib, 3 * mib][seed % 3], repeats: 2 }
+}
+
+fn roles_of(fakes: Fakes) -> List<Role> {
+  List.filled_by(fakes.size, at => if at == 0 { Role.accept } else { fakes[at].role })
+}
+
+// Returns the test's own log of the runs too.
+fn assess_and_log(
+  fakes: Fakes,
+  margin: Percent,
+  ceiling: Ceiling?,
+  seed: u64,
+) -> (Assessment, List<Tried>) {
+  plan = plan_for(seed)
+  roles = roles_of(fakes)
   var rng = random.new(seed), log = List<Tried>()
-  assessment = assess(plan, margin % 60, roles, 2, (solution, input, limit) => {
+  assessment = assess(plan, margin, ceiling, roles, 2, (solution, input, limit) => {
     expect log.size < 20_000  // It ends.
     if log.last() is some(last) and not last.passed and last.limit < plan.room {
       expect (solution, input, limit) == (last.solution, last.input, plan.room)
@@ -227,6 +297,15 @@ test "the limit and who it stops are true of the runs" (fakes: Fakes, margin: u8
     log.push(Tried { solution, input, limit, passed })
     outcome_of(passed)
   })
+
+  (assessment, log)
+}
+
+// The findings are compared with the log.
+fn check_against_log(fakes: Fakes, margin: Percent, ceiling: Ceiling?, seed: u64) {
+  plan = plan_for(seed)
+  roles = roles_of(fakes)
+  (assessment, log) = assess_and_log(fakes, margin, ceiling, seed)
 
   var highest: Int? = 0
   for solution, figure in assessment.figures() {
@@ -241,14 +320,31 @@ test "the limit and who it stops are true of the runs" (fakes: Fakes, margin: u8
   }
 
   var limit = 0
-  while limit * 100 < (highest else 0) * (100 + Int(margin % 60)) { limit += mib }
-  if highest is none or limit > plan.room {
-    expect assessment.ruling == if highest is none { :no_figure } else { :above_room(limit / mib) }
+  while limit * 100 < (highest else 0) * (100 + margin) { limit += mib }
+  var is_cut = false
+  if ceiling is some(most) and limit > most {
+    limit = most
+    is_cut = true
+  }
+
+  is_too_low =
+    log.any(run => roles[run.solution] is :accept and not run.passed and run.limit >= limit)
+  expected: Ruling = if highest is none {
+    :no_figure
+  } else if limit > plan.room {
+    :above_room(limit / mib)
+  } else if is_cut and is_too_low {
+    :above_ceiling
+  } else {
+    :limit(limit, is_cut)
+  }
+
+  expect assessment.ruling == expected
+  if expected is not :limit(_, _) {
     expect assessment.standings.all(standing => standing.stopped_by is none)
     return
   }
 
-  expect assessment.ruling == :limit(limit)
   for solution, standing in assessment.standings {
     own = log.filter(run => run.solution == solution)
     at_limit =
@@ -264,4 +360,18 @@ test "the limit and who it stops are true of the runs" (fakes: Fakes, margin: u8
       expect standing.stopped_by is none
     }
   }
+}
+
+test "the limit and who it stops are true of the runs" (fakes: Fakes, margin: u8, seed: u64) {
+  check_against_log(fakes, margin % 60, none, seed)
+}
+
+test "so are they under a ceiling" (fakes: Fakes, margin: u8, ceiling: CeilingMib, seed: u64) {
+  check_against_log(fakes, margin, ceiling * mib, seed)
+}
+
+test "a ceiling that the limit fits changes no run" (fakes: Fakes, spare: Spread, seed: u64) {
+  (assessment, log) = assess_and_log(fakes, 25, none, seed)
+  limit = if assessment.ruling is :limit(chosen, _) { chosen } else { 40 * mib }
+  expect assess_and_log(fakes, 25, limit + spare * mib, seed) == (assessment, log)
 }

@@ -207,7 +207,7 @@ fn assess_solutions(
   }
 
   roles = entries.map(entry => entry.role)
-  assignment.assess(plan, margin, roles, loaded.size, (solution, input, limit) => {
+  assignment.assess(plan, margin, none, roles, loaded.size, (solution, input, limit) => {
     case = loaded[input]
     outcome = solutions[solution].run(case.input, case.answer, limit)
     if is_verbose {

@@ -60,19 +60,21 @@ pub fn render_assessment(
     }
   }
 
+  if assessment.ruling is :limit(_, true) { lines.push("The margin was cut to fit --at-most.") }
   lines.push(describe_ruling(assessment.ruling))
   join_lines(lines)
 }
 
 fn describe_effect(ruling: Ruling, standing: Standing, inputs: [Text]) -> Text {
-  if standing.role is :accept or ruling is not :limit(_) { return "" }
+  if standing.role is :accept or ruling is not :limit(_, _) { return "" }
   if standing.stopped_by is some(input) { ", stopped by {inputs[input]}" } else { ", not stopped" }
 }
 
 fn describe_ruling(ruling: Ruling) -> Text {
   match ruling {
-    :limit(limit) => "Limit to set: {limit >> 20} MiB (ulimit -v {limit >> 10})"
+    :limit(limit, _) => "Limit to set: {limit >> 20} MiB (ulimit -v {limit >> 10})"
     :no_figure => "No limit: an accepted solution has no figure."
+    :above_ceiling => "No limit: an accepted solution needs more than --at-most."
     :above_room(whole_mib) => "No limit: {whole_mib} MiB would be above --room."
   }
 }

@@ -289,10 +289,15 @@ data Listed { role: Role, name: Text, need: Int }
 fn accept(name: Str, need: Int) -> Listed { Listed { role: :accept, name, need } }
 fn reject(name: Str, need: Int) -> Listed { Listed { role: :reject, name, need } }
 
-fn report_on_list(list: [Listed], margin: assignment.Percent = 25, room: Int = plan.room) -> Text {
+fn report_on_list(
+  list: [Listed],
+  margin: assignment.Percent = 25,
+  room: Int = plan.room,
+  ceiling: assignment.Ceiling? = none,
+) -> Text {
   terms = Plan { ..plan, room }
   roles = list.map(listed => listed.role)
-  assessment = assignment.assess(terms, margin, roles, 2, (solution, input, limit) => {
+  assessment = assignment.assess(terms, margin, ceiling, roles, 2, (solution, input, limit) => {
     if limit >= list[solution].need * 512 * (input + 1) { passing } else { aborting }
   })
 
@@ -336,6 +341,34 @@ test "with no limit, a rejected solution's line ends after its figure" {
     ann: accepted, needs 20.0 MiB
     hog: rejected, needs 22.0 MiB
     No limit: 25 MiB would be above --room.
+
+    """
+}
+
+test "a cut is noted just before the limit, and it's the cut limit that stops a solution" {
+  list = [reject("lean", 22528), accept("ann", 20480), reject("big", 47104)]
+  expect report_on_list(list, ceiling: 21 * mib) == """
+    lean: rejected, needs 22.0 MiB, stopped by b.in
+    ann: accepted, needs 20.0 MiB
+    big: rejected, needs 46.0 MiB, stopped by a.in
+    The margin was cut to fit --at-most.
+    Limit to set: 21 MiB (ulimit -v 21504)
+
+    """
+
+  expect report_on_list(list, ceiling: 25 * mib) == report_on_list(list)
+}
+
+test "no cut is noted if there's no limit" {
+  (ceiling, reason) = each(
+    (80 * mib, "80 MiB would be above --room"),
+    (19 * mib, "an accepted solution needs more than --at-most"),
+  )
+  list = [accept("ann", 20480), reject("hog", 40960)]
+  expect report_on_list(list, 400, 64 * mib, ceiling) == """
+    ann: accepted, needs 20.0 MiB
+    hog: rejected, needs 40.0 MiB
+    No limit: {reason}.
 
     """
 }
