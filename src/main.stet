@@ -9,13 +9,13 @@ import exec
 import io
 import unix { Process }
 import ./answer { Answer }
-import ./assignment { Assessment, Percent }
+import ./assignment { Assessment, Ceiling, Percent }
 import ./cases { Case }
 import ./report
 import ./roster { Entry }
 import ./runs { Run }
 import ./search { Findings, Plan, Verdict }
-import ./sizes { Limit }
+import ./sizes { Limit, WholeMib }
 import ./solution { Solution }
 import ./strays { Sweeper }
 
@@ -29,10 +29,12 @@ data Options {
   timeout: TimeLimit = 10s,                 // how long one run may take
   solutions: cli.File?,                     // in place of PROGRAM, a list to find one limit for
   margin: Percent?,                         // what to add to a list's limit (25 by default)
+  at_most: WholeMib?,                       // the highest limit to set for a list, in whole MiB
   verbose: Bool,                            // print each run on standard error
 }
   where step.bytes <= room.bytes, "--step is larger than --room",
-    margin is none or solutions is not none, "--margin needs --solutions"
+    margin is none or solutions is not none, "--margin needs --solutions",
+    at_most is none or solutions is not none, "--at-most needs --solutions"
 
 // Finds the smallest address-space limit under which a solution still gives the right answers.
 data CommandLine { options: Options, program: cli.Setting, arguments: cli.Rest }
@@ -48,6 +50,7 @@ Options is cli.Cli {
   timeout as "--timeout TIME",
   solutions as "--solutions FILE",
   margin as "--margin PERCENT",
+  at_most as "--at-most SIZE",
   verbose as "-v --verbose"
 }
 
@@ -145,10 +148,11 @@ fn run_list(options: Options, list: Path) -> Assessment {
   // report is of that assessment.
   claim assess_solutions.calls.size <= 1
   claim never uses Solution.run except [assess_solutions]
-  claim before assess_solutions(plan, margin, entries, _, loaded, _) {
+  claim before assess_solutions(plan, margin, ceiling, entries, _, loaded, _) {
     (plan.room, plan.step) == (options.room.bytes, options.step.bytes)
       and plan.repeats == options.repeats
       and margin == (options.margin else 25)
+      and ceiling == options.at_most?.bytes
       and roster.parse returned entries
       and cases.load returned loaded
   }
@@ -164,7 +168,8 @@ fn run_list(options: Options, list: Path) -> Assessment {
   solutions = entries.map(entry => Solution(entry.program, entry.arguments, options.timeout))
 
   margin = options.margin else default_margin
-  assessment = assess_solutions(plan, margin, entries, solutions, loaded, options.verbose)
+  ceiling = options.at_most?.bytes
+  assessment = assess_solutions(plan, margin, ceiling, entries, solutions, loaded, options.verbose)
   names = entries.map(entry => copy entry.name)
   io.write_stdout(
     report.render_assessment(assessment, plan, names, loaded.map(case => copy case.name))
@@ -183,6 +188,7 @@ spec fn was_made(trial: assignment.Trial, solutions: [Solution], loaded: [Case])
 fn assess_solutions(
   plan: Plan,
   margin: Percent,
+  ceiling: Ceiling?,
   entries: [Entry],
   solutions: [Solution],
   loaded: [Case],
@@ -207,7 +213,7 @@ fn assess_solutions(
   }
 
   roles = entries.map(entry => entry.role)
-  assignment.assess(plan, margin, none, roles, loaded.size, (solution, input, limit) => {
+  assignment.assess(plan, margin, ceiling, roles, loaded.size, (solution, input, limit) => {
     case = loaded[input]
     outcome = solutions[solution].run(case.input, case.answer, limit)
     if is_verbose {

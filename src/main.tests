@@ -216,6 +216,20 @@ test "a list exits with 1 if there's no limit, or a rejected solution isn't stop
   })
 }
 
+test "--at-most cuts a list's limit, and --help has it" {
+  with_solution(right, () => {
+    write_file("list", "accept ann solve\n")
+    expect run_command("{on_list} --at-most 1M") == CommandResult {
+      exit_code: 0,
+      stdout: "ann: accepted, needs 1.0 MiB\nThe margin was cut to fit --at-most.\n"
+        + "Limit to set: 1 MiB (ulimit -v 1024)\n",
+    }
+
+    expect run_command("{on_list} --at-most 2M") == run_command(on_list)
+    expect run_command("--help").stdout.contains("--at-most SIZE")
+  })
+}
+
 test "--verbose begins each run's line with its solution's name" {
   with_solution(right, () => {
     write_file("list", "accept 'Ann Lee' solve ann\nreject hog solve hog\n")
@@ -250,6 +264,10 @@ test "a mistake in a list or its options is found before any run" {
     ("--cases cases --margin 25 solve", "", "--margin needs --solutions"),
     ("{on_list} --margin -1", "accept ann solve", "0 or more"),
     ("{on_list} --margin 2.5", "accept ann solve", "has to be an integer"),
+    ("--cases cases --at-most 24M solve", "", "--at-most needs --solutions"),
+    ("--cases cases --at-most 24M", "", "--at-most needs --solutions"),
+    ("{on_list} --at-most 22500K", "accept ann solve", "--at-most must be a whole number of MiB"),
+    ("{on_list} --at-most 0", "accept ann solve", "--at-most must be a whole number of MiB"),
   )
   with_solution(right, () => {
     write_file("list", list)

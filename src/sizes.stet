@@ -19,6 +19,20 @@ pub Limit is Shown, FromText {
   }
 }
 
+// A size on the command line that's a whole number of MiB, such as 24M or 1.5G.
+pub data WholeMib { bytes: Int } where bytes >= 1 << 20, bytes % (1 << 20) == 0
+
+pub WholeMib is Shown, FromText {
+  misfit = "must be a whole number of MiB, at least 1, such as 24M or 2G"
+
+  fn text(self) -> Text { format_limit(@bytes) }
+
+  fn read(text: Str) -> WholeMib? {
+    limit = try Limit.read(text)
+    if limit.bytes % (1 << 20) == 0 { WholeMib { bytes: limit.bytes } } else { none }
+  }
+}
+
 // A limit is never rounded down, since a little less may fail. This gives it exactly.
 pub fn format_limit(bytes: Int) -> Text {
   if bytes % (1 << 30) == 0 { return "{bytes >> 30} GiB" }
@@ -38,6 +52,8 @@ pub fn format_usage(bytes: Int) -> Text { printf.format_size(bytes, :binary) }
 
 expect Limit.read("1.5g") == Limit { bytes: 1536 << 20 }
 expect Limit.read(each("0", "1000", "6K", "-4K", "lots")) is none
+expect WholeMib.read(each("21M", "21504K", "22020096")) == WholeMib { bytes: 21 << 20 }
+expect WholeMib.read(each("0", "0M", "24", "512K", "1.5M", "22500K", "-1M", "lots")) is none
 expect format_limit((20 << 20) + 4096) == "20484 KiB"
 
 test "a limit reads back as it's printed" (pages: u32) {

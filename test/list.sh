@@ -62,6 +62,57 @@ hog: rejected, needs 40.0 MiB
 No limit: an accepted solution has no figure.
 END
 
+printf '%s sh need.sh %s\n' 'accept ann' 10240 'reject hog' 20480 > list
+expect_report 0 --at-most 24M <<END
+ann: accepted, needs 20.0 MiB
+hog: rejected, needs 40.0 MiB, stopped by b.in
+The margin was cut to fit --at-most.
+Limit to set: 24 MiB (ulimit -v 24576)
+END
+
+expect_report 0 --at-most 1G <<END
+ann: accepted, needs 20.0 MiB
+hog: rejected, needs 40.0 MiB, stopped by b.in
+Limit to set: 25 MiB (ulimit -v 25600)
+END
+
+expect_report 1 --room 64M --margin 400 --at-most 80M <<END
+ann: accepted, needs 20.0 MiB
+hog: rejected, needs 40.0 MiB
+No limit: 80 MiB would be above --room.
+END
+
+expect_report 1 --at-most 19M <<END
+ann: accepted, needs 20.0 MiB
+hog: rejected, needs 40.0 MiB
+No limit: an accepted solution needs more than --at-most.
+END
+
+echo 'reject lean sh need.sh 11264' >> list
+expect_report 1 --room 64M --margin 400 --at-most 32M <<END
+ann: accepted, needs 20.0 MiB
+hog: rejected, needs 40.0 MiB, stopped by b.in
+lean: rejected, needs 22.0 MiB, not stopped
+The margin was cut to fit --at-most.
+Limit to set: 32 MiB (ulimit -v 32768)
+END
+
+printf '%s sh need.sh %s\n' 'reject lean' 11264 'accept ann' 10240 'reject big' 23552 > list
+expect_report 0 --at-most 21504K <<END
+lean: rejected, needs 22.0 MiB, stopped by b.in
+ann: accepted, needs 20.0 MiB
+big: rejected, needs 46.0 MiB, stopped by a.in
+The margin was cut to fit --at-most.
+Limit to set: 21 MiB (ulimit -v 21504)
+END
+
+expect_report 1 --at-most 25M <<END
+lean: rejected, needs 22.0 MiB, not stopped
+ann: accepted, needs 20.0 MiB
+big: rejected, needs 46.0 MiB, stopped by b.in
+Limit to set: 25 MiB (ulimit -v 25600)
+END
+
 rm cases/b.*
 printf '%s sh need.sh %s\n' 'accept ann' 1048576 'reject hog' 1048640 > list
 expect_report 0 --margin 0 <<END
