@@ -74,7 +74,7 @@ spec fn has_failed_from(limit: Int, histories: [History]) -> Bool {
 }
 
 // A limit can't be refused without cause either.
-spec fn is_fair_ruling(
+pub spec fn is_fair_ruling(
   ruling: Ruling,
   margin: Int,
   ceiling: Int?,
@@ -198,6 +198,11 @@ pub fn assess<E>(
 
   claim if succeeds {
     is_fair_ruling(result.ruling, margin, ceiling, plan.room, result.standings)
+  }
+
+  // The judge will take the limit.
+  claim if succeeds and result.ruling is :limit(limit, _) and ceiling is some(most) {
+    limit <= most
   }
 
   // However the limit was chosen, it was seen to let every accepted solution through.
@@ -377,13 +382,40 @@ fn Standing.judged_at(self, limit: Int) -> Standing {
 fn choose_limit(standings: [Standing], margin: Percent, ceiling: Ceiling?, room: Int) -> Ruling {
   proved require standings.any(standing => standing.role is :accept)
   proved require every standing in standings {
-    if standing.findings.verdict is :measured(figure) { figure.limit > 0 }
+    if standing.findings.verdict is :measured(figure) {
+      0 <= figure.failed_at < figure.limit
+        and (figure.failed_at == 0
+          or has_failed_from(figure.failed_at, standing.findings.histories))
+    }
   }
 
   claim is_fair_ruling(result, margin, ceiling, room, standings)
+  claim if result is :limit(limit, _) {
+    every standing in standings {
+      standing.role is :reject
+        or (standing.findings.verdict is :measured(figure) and figure.failed_at < limit)
+    }
+  }
 
   var highest = 0, highest_failure = 0
-  for standing in standings {
+  for at, standing in standings {
+    invariant 0 <= highest_failure <= highest and every earlier in standings[..at] {
+      earlier.role is :reject
+        or (earlier.findings.verdict is :measured(known)
+          and known.limit <= highest
+          and known.failed_at <= highest_failure)
+    }
+
+    invariant highest == 0 or any earlier in standings[..at] {
+      earlier.role is :accept
+        and earlier.findings.verdict is :measured(known)
+        and known.limit == highest
+    }
+
+    invariant highest_failure == 0 or any earlier in standings[..at] {
+      earlier.role is :accept and has_failed_from(highest_failure, earlier.findings.histories)
+    }
+
     if standing.role is :reject { continue }
     :measured(figure) = standing.findings.verdict else return :no_figure
     highest = max(highest, figure.limit)
@@ -394,6 +426,9 @@ fn choose_limit(standings: [Standing], margin: Percent, ceiling: Ceiling?, room:
   if ceiling is some(most) and highest_failure >= most { return :above_ceiling }
 
   uncut_mib = (i128(highest) * (i128(margin) + 100) + 100 * mib - 1) / (100 * mib)
+  prove uncut_mib > 0 and uncut_mib * mib >= highest
+  prove is_figure_plus_margin(uncut_mib, margin, standings)
+
   whole_mib = if ceiling is some(most) { min(uncut_mib, i128(most / mib)) } else { uncut_mib }
   if whole_mib > room / mib { return :above_room(whole_mib) }
   :limit(Int(whole_mib) * mib, is_cut: whole_mib < uncut_mib)

@@ -161,6 +161,13 @@ fn run_list(options: Options, list: Path) -> Assessment {
     assess_solutions returned assessment
   }
 
+  // The limit to set is never above --at-most.
+  claim before report.render_assessment(assessment, _, _, _) {
+    if assessment.ruling is :limit(limit, _) and options.at_most is some(most) {
+      limit <= most.bytes
+    }
+  }
+
   plan = options.plan()
   check_room(plan.room)
   entries = roster.parse(io.read(list))
@@ -210,6 +217,15 @@ fn assess_solutions(
   claim if succeeds {
     result.standings.size == entries.size
       and every at, standing in result.standings { standing.role == entries[at].role }
+  }
+
+  // The ruling is on the terms that were given.
+  claim if succeeds {
+    assignment.is_fair_ruling(result.ruling, margin, ceiling, plan.room, result.standings)
+  }
+
+  claim if succeeds and result.ruling is :limit(limit, _) and ceiling is some(most) {
+    limit <= most
   }
 
   roles = entries.map(entry => entry.role)
