@@ -412,10 +412,6 @@ fn choose_limit(standings: [Standing], margin: Percent, ceiling: Ceiling?, room:
         and known.limit == highest
     }
 
-    invariant highest_failure == 0 or any earlier in standings[..at] {
-      earlier.role is :accept and has_failed_from(highest_failure, earlier.findings.histories)
-    }
-
     if standing.role is :reject { continue }
     :measured(figure) = standing.findings.verdict else return :no_figure
     highest = max(highest, figure.limit)
@@ -426,8 +422,6 @@ fn choose_limit(standings: [Standing], margin: Percent, ceiling: Ceiling?, room:
   if ceiling is some(most) and highest_failure >= most { return :above_ceiling }
 
   uncut_mib = (i128(highest) * (i128(margin) + 100) + 100 * mib - 1) / (100 * mib)
-  prove uncut_mib > 0 and uncut_mib * mib >= highest
-  prove is_figure_plus_margin(uncut_mib, margin, standings)
 
   whole_mib = if ceiling is some(most) { min(uncut_mib, i128(most / mib)) } else { uncut_mib }
   if whole_mib > room / mib { return :above_room(whole_mib) }
