@@ -37,6 +37,7 @@ The report looks like this:
 | `--timeout TIME` | 10s | how long one run may take, with or without room |
 | `--solutions FILE` | | a list of solutions to find one limit for, in place of a command |
 | `--margin PERCENT` | 25 | what to add to a list's highest accepted figure |
+| `--at-most SIZE` | | the highest limit to set for a list, a whole number of MiB |
 | `-v` | | print each run as it ends |
 
 Options go before the solution's command. It exits with 0 if it found a limit, 1 if the solution is
@@ -70,6 +71,18 @@ Each solution is measured as it would be alone. The limit is the highest accepte
 A broken or flaky solution has no figure, and its own report is shown below its line. There's no limit
 if that's an accepted one, or if the limit would be above `--room`. A rejected one with no figure isn't
 stopped. With `-v`, each run's line begins with its solution's name.
+
+If your judge only takes limits up to some size, give that as `--at-most`. A higher limit is cut to it,
+before it's tried or compared with `--room`. With `--at-most 14M`, the report above becomes:
+
+    ann: accepted, needs 11.5 MiB
+    hog: rejected, needs 54.9 MiB, stopped by big.in
+    The margin was cut to fit --at-most.
+    Limit to set: 14 MiB (ulimit -v 14336)
+
+Only the margin can be cut. If an accepted solution fails at that size or above, there's no limit, and
+the report ends with "No limit: an accepted solution needs more than --at-most." Plenty of room is
+still `--room`, so a figure may be above `--at-most`.
 
 It exits with 0 if there's a limit and every rejected solution is stopped, and otherwise with 1. If it
 couldn't do the job, it exits with 2 and prints no report.
@@ -148,15 +161,18 @@ They're about the runs that were made, and don't promise that another run will g
   `--repeats` times.
 
 **A list**
-- It uses the `--room`, `--step`, `--repeats` and `--margin` that you gave, and every solution and case
-  that was loaded.
+- It uses the `--room`, `--step`, `--repeats`, `--margin` and `--at-most` that you gave, and every
+  solution and case that was loaded.
 - Each solution's record is the runs that were really made of it, including those at the limit. All that's
   said above of a run, a figure and no figure holds over that whole record, and no run begins until the
   last one is over, whichever solution's it was.
 - You're only given a limit if every accepted solution passed every input at least `--repeats` times at
   exactly that limit, and never failed at it or above.
-- The limit is the highest accepted figure plus the margin, rounded up to a whole MiB. There's none
-  exactly when an accepted solution has no figure, or it would be above `--room`.
+- The limit is never above `--at-most`.
+- It's the highest accepted figure plus the margin, rounded up to a whole MiB. If that's above
+  `--at-most`, and only then, it's cut to exactly that size.
+- There's no limit exactly when an accepted solution has no figure, or failed at `--at-most` or above,
+  or the limit would be above `--room` after any cut.
 - A solution is only called stopped if there's a limit, and it's a rejected one with a figure. The input
   that's named failed at the limit every time, in at least `--repeats` runs, and passed with plenty of
   room after each failure. Every input before it passed at the limit at least once.
@@ -170,6 +186,7 @@ They're about the runs that were made, and don't promise that another run will g
 - Finding the cases, reading each NAME.out as the answer to its NAME.in, and passing on the solution's
   command.
 - Reading a list, and giving each of its solutions its own name and command.
+- That an `--at-most` which the limit already fits changes no run, and nothing in the report.
 - That a program in a list that can't be started is found before any is short of room.
 - That an answer has to be a regular file, and that a lost or unusable input or answer is named.
 - That a verdict comes with nothing on standard error, unless you give `-v`.
