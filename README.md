@@ -124,19 +124,21 @@ and skip the work.
 These hold whatever the solution does. They rely on Stet's library, and on what the system reports.
 They're about the runs that were made, and don't promise that another run will go the same way.
 
+The tool uses the options that you gave, and every case. Reading them and handing them all to the search
+is only tested, and so is printing what it found.
+
 **A run**
 - It only passes if the solution exited with 0 before it was told to stop, and its answer is right.
 - The answer is right exactly when all of its standard output, read until it closed, matches.
 - Matching ignores blanks (spaces, tabs and CRs) at the ends of lines, and blank lines at the end.
   Every other byte counts, however the output is cut into pieces.
-- It opens that input afresh, and goes no further unless it's a regular file.
+- Each run opens its input afresh, and goes no further unless it's a regular file.
 - It starts one process, on that file, and asks for the limit as both the soft and the hard one,
   with no core files and no gain of privileges. The tool never changes its own memory limit.
 - No run begins until the last one's process was seen to end, and then a look for leftovers found
   none, running or exited. Only children that the tool had before the first run are spared.
 
 **The search**
-- It uses the `--room`, `--step` and `--repeats` that you gave, and every case that was loaded.
 - Its record is the runs that were really made, each once and in order, under its own input and limit.
 
 **A figure**
@@ -144,25 +146,26 @@ They're about the runs that were made, and don't promise that another run will g
 - Every input passed at least `--repeats` times at the limit, and the hungriest four times as often.
   No run at that limit or a higher one failed.
 - The hungriest input failed at most a step below the limit, unless the limit is the first step. No
-  input failed higher up than that, and each was tried there at least once.
+  input failed higher up than that, and each was tried there at least once. Few lower limits are
+  tried, so a solution that can fail with more room may also pass well below its figure.
 - Each failure was followed by a pass of that input with plenty of room.
 - The boundary is sharp exactly when the hungriest input never passed at or below its highest failure.
   If it's fuzzy, that input has four roomy passes for each failure.
-- That input never passed at or below the lower edge, and passed at most a step above it. Unless that
-  edge is 0, it failed there at least `--repeats` times.
+- That input never passed at or below the boundary's lower edge, and did pass within a step above it.
+  Unless that edge is 0, it failed there at least `--repeats` times.
 - If anything failed, that input failed `--repeats` times at one limit that's at least half of its
   highest failing one.
 
 **No figure**
 - A solution is only called broken if an input failed all its roomy runs, at least `--repeats` of them.
 - It's only called flaky if an input both passed and failed with plenty of room, or had a rare crash.
-  That means that the input failed at a limit where it ran at least four times `--repeats`, and passed
-  with no more than half of that plus a step. And at no limit from that half up did it fail
-  `--repeats` times.
+- A failure only counts as a rare crash if all of these hold:
+  - The input was run at that limit at least 4 × `--repeats` times.
+  - It passed with about half as much memory (at most half plus a step).
+  - It never failed `--repeats` times at any one limit from that half up.
 
 **A list**
-- It uses the `--room`, `--step`, `--repeats`, `--margin` and `--at-most` that you gave, and every
-  solution and case that was loaded.
+- Every solution that was read from the list is measured, and keeps its role of accepted or rejected.
 - Each solution's record is the runs that were really made of it, including those at the limit. All that's
   said above of a run, a figure and no figure holds over that whole record, and no run begins until the
   last one is over, whichever solution's it was.
@@ -176,13 +179,15 @@ They're about the runs that were made, and don't promise that another run will g
 - A solution is only called stopped if there's a limit, and it's a rejected one with a figure. The input
   that's named failed at the limit every time, in at least `--repeats` runs, and passed with plenty of
   room after each failure. Every input before it passed at the limit at least once.
-- If such a solution isn't stopped, every input passed at the limit at least once.
+- If there's a limit, and a rejected solution with a figure isn't stopped, every input passed at the
+  limit at least once.
 
 ## What's only tested
 - That the tool comes to a verdict at all: that the search ends, that a list's limit settles, and that
   it doesn't give up with exit code 2 for no reason.
 - That a solution which exits in time isn't taken for one that hung, even if you suspend the tool.
 - That the number of runs grows in step with the number of inputs.
+- Reading the options, such as a SIZE, and handing them and every case to the search.
 - Finding the cases, reading each NAME.out as the answer to its NAME.in, and passing on the solution's
   command.
 - Reading a list, and giving each of its solutions its own name and command.
