@@ -12,6 +12,9 @@ const more_time = "If it may really need more time, raise --timeout."
 const more_stack = "If it recurses deeply, it may have run out of stack. Raise that with ulimit -s."
 const luck_warning = "  The boundary is fuzzy, so another input may need as much."
 
+const bug_or_memory = "It never failed with plenty of room. "
+  + "The cause may be a rare bug, or a need for memory that varies."
+
 // Reports on a solution that always passes small.in, and does as `big` says with big.in.
 fn report_on(big: fn(Int) -> Outcome) -> Text {
   findings = search.measure(plan, 2, (input, limit) => {
@@ -155,6 +158,12 @@ test "memory isn't ruled out if the step was too large to try half of the limit"
     It wasn't seen to pass with half of that, so memory may be the cause. Try a smaller --step.
 
     """
+}
+
+test "a solution whose need varies, and that's called flaky, is told that memory may be why" {
+  var rng = random.new(1)
+  report = report_on(limit => if limit >= (20 + rng.below(381)) * mib { passing } else { aborting })
+  expect report.starts_with("Flaky: big.in") and report.lines().last() == bug_or_memory
 }
 
 // An input passes from `need` MiB on, but in the next `spread` MiB only if its luck holds.
