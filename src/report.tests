@@ -166,6 +166,27 @@ test "a solution whose need varies, and that's called flaky, is told that memory
   expect report.starts_with("Flaky: big.in") and report.lines().last() == bug_or_memory
 }
 
+// A report can't tell these needs from a rare bug, and has to leave both open.
+test "a solution that only fails when it's short of memory is never told of another cause alone" {
+  var refusals = 0
+  for seed in 0..100 {
+    var rng = random.new(u64(seed))
+    terms = Plan { ..plan, step: (64 << 10) << rng.below(10), repeats: 2 + rng.below(4) }
+    (least, spread) = (1 + rng.below(40), 1 + rng.below(1000))
+    findings = search.measure(terms, 1, (_, limit) => {
+      if limit >= (least + rng.below(spread)) * mib { passing } else { aborting }
+    })
+
+    report = render(findings, terms, ["a.in"])
+    if report.starts_with("Smallest limit:") { continue }
+    refusals += 1
+    expect report.lines() is [_, _, cause]
+      and (cause == bug_or_memory or cause.contains("so memory may be the cause."))
+  }
+
+  expect refusals >= 10
+}
+
 // An input passes from `need` MiB on, but in the next `spread` MiB only if its luck holds.
 data Appetite { need: Mib, spread: Spread }
 type Mib = Int where 1 <= it <= 17
