@@ -24,6 +24,7 @@
 12. These rules hold for every solution in a list, over all of its runs. Nothing from one solution is
     alive when another runs.
 13. The limit to set is never above `--at-most`.
+14. A report never points away from memory for a solution that always passed with plenty of room.
 
 ## Other rules that a user would notice
 - Plenty of room is 4 GiB of address space unless `--room` says otherwise, so that a runaway leak is

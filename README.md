@@ -96,12 +96,15 @@ couldn't do the job, it exits with 2 and prints no report.
    **sharp** if that one fails five times of five a step lower.
 4. If it has failed at a limit no lower than one where it passed, the boundary is **fuzzy**. Each
    failure is then weighed against four roomy runs, and both edges are shown. If it can't be made to
-   fail five times at one limit that's at least half of its highest failing one, that failure is
-   taken for an ordinary bug, and the solution is flaky.
+   fail five times at one limit that's at least half of its highest failing one, the solution is
+   flaky. The runs can't always tell a rare bug from a need for memory that varies, so the report
+   leaves both open.
 
 The limit is on address space (`ulimit -v`), for each process separately. That can be far above the
 resident memory: Go and Java reserve hundreds of MiB that they never touch. The runs are a sample, so
 a rare bug can go unseen, or pass for a fuzzy boundary if it strikes at up to twice what's needed.
+A solution whose need varies from run to run can be called flaky, though it has no bug. And one that
+only rarely has a large need can get too low a figure.
 
 Which input is called the hungriest can rest on one run, and so can a tie, since an input may be tried
 just once a step below the limit. At a fuzzy boundary luck can decide, and the report warns of that.
@@ -159,7 +162,8 @@ is only tested, and so is printing what it found.
 **No figure**
 - A solution is only called broken if an input failed all its roomy runs, at least `--repeats` of them.
 - It's only called flaky if an input both passed and failed with plenty of room, or had a rare crash.
-- A failure only counts as a rare crash if all of these hold:
+- A failure only counts as a rare crash, whatever its cause, if all of these hold:
+  - No input ever failed with plenty of room.
   - The input was run at that limit at least 4 × `--repeats` times.
   - It passed with about half as much memory (at most half plus a step).
   - It never failed `--repeats` times at any one limit from that half up.

@@ -33,7 +33,7 @@ pub fn render(findings: Findings, plan: Plan, names: [Text]) -> Text {
     :erratic(input, limit) => [
       "Flaky: {names[input]} sometimes fails with room to spare, so there's no memory figure.",
       "At {format_limit(limit)} it {describe_failures(histories[input], limit)}.",
-      "It doesn't fail repeatedly even with half of that, so memory is an unlikely cause.",
+      "It never failed with plenty of room. The cause may be a rare bug, or a need for memory that varies.",
     ]
   }
 

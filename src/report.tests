@@ -142,11 +142,11 @@ fn report_on_one_crash(step: Int, unlucky: Int) -> Text {
   render(findings, coarse, ["a.in"])
 }
 
-test "a crash with twice what it can pass with is taken for an ordinary bug" {
+test "a crash with twice what it can pass with may be a bug or a need that varies" {
   expect report_on_one_crash(16 * mib, 32 * mib) == """
     Flaky: a.in sometimes fails with room to spare, so there's no memory figure.
     At 32 MiB it failed 1 of 20 runs: killed by SIGABRT ("bad_alloc").
-    It doesn't fail repeatedly even with half of that, so memory is an unlikely cause.
+    It never failed with plenty of room. The cause may be a rare bug, or a need for memory that varies.
 
     """
 }

@@ -16,7 +16,8 @@ pub type Verdict =
   | measured(Figure)
   | broken(input: Int)  // It failed every time with plenty of room.
   | flaky(input: Int)   // It both passed and failed with plenty of room.
-  // It failed now and then at a limit that's far above any where it fails repeatedly.
+  // It failed now and then at a limit that's far above any where it was seen to fail repeatedly.
+  // That may be a rare bug, or a need for memory that varies.
   | erratic(input: Int, limit: Int)
 
 pub data Figure {
@@ -89,8 +90,8 @@ spec fn is_true_boundary(figure: Figure, plan: Plan, history: History) -> Bool {
       or passes_with_room >= 4 * history.runs.count(run => not run.passed()))
 }
 
-// A failure is only taken for an ordinary bug if it wouldn't repeat, however often it was tried,
-// and the input could pass with about half as much. A fuzzy boundary isn't enough.
+// A failure with less than plenty of room only costs the figure if it wouldn't repeat in many
+// tries, and the input could pass with about half as much. A fuzzy boundary isn't enough.
 spec fn is_rare_crash(limit: Int, plan: Plan, history: History) -> Bool {
   history.runs.count(run => run.limit == limit) >= 4 * plan.repeats
     and not starves_near(limit, plan, history)
@@ -124,6 +125,9 @@ pub spec fn is_fair(verdict: Verdict, plan: Plan, histories: [History]) -> Bool 
       and histories[input].runs.any(run => run.limit == limit and not run.passed())
       and histories[input].runs.any(run => run.limit <= limit and run.passed())
       and is_rare_crash(limit, plan, histories[input])
+      and every history in histories {
+        history.runs.count(run => run.limit == plan.room and not run.passed()) == 0
+      }
   }
 }
 

@@ -1,5 +1,5 @@
 #!/bin/bash
-# A failure with plenty of room comes with advice that can help.
+# A report with no figure comes with advice that can help.
 set -eu
 here=$(dirname "$0")
 . "$here/common.sh"
@@ -28,6 +28,14 @@ expect_lines "$flaky" 'At 4 GiB it failed 1 of 2 runs: ran out of time.' "$more_
 rm seen
 expect_exit 1 --repeats 2 sh -c 'if [ -e seen ]; then exit 3; fi; touch seen; kill -SEGV $$'
 expect_lines "$broken" 'At 4 GiB it failed 2 of 2 runs: exit code 3.' "$more_room"
+
+# It needs 20 MiB, but once far more.
+rm seen
+expect_exit 1 --repeats 2 sh -c 'v=$(ulimit -v); [ $v -ge 20480 ] || exit 3
+  if [ $v -le 1048576 ] && [ ! -e seen ]; then : > seen; exit 3; fi; cat'
+expect_lines "Flaky: a.in sometimes fails with room to spare, so there's no memory figure." \
+  'At 1 GiB it failed 1 of 8 runs: exit code 3.' \
+  'It never failed with plenty of room. The cause may be a rare bug, or a need for memory that varies.'
 
 # The solution gets this shell's stack limit, so the advice works.
 cc -O0 -o deep "$here/deep.c"
