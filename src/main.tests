@@ -188,6 +188,20 @@ test "any file of a case that's damaged from the start is named, and nothing is 
 
 const on_list = "--cases cases --room 4M --step 1M --repeats 2 --solutions list"
 
+test "an input that would be skipped is named, with what to do, and nothing is run" {
+  arguments = each("--cases cases solve", on_list)
+  (input, message) = each(
+    ("B.IN", `"B.IN" would be skipped: rename it to end in .in, in lower case`),
+    ("big/z.in", `"big/z.in" would be skipped: move that subfolder's cases up into "cases"`),
+  )
+  with_solution(right, () => {
+    write_file("list", "accept ann solve\n")
+    write_file("cases/{input}", "7 6\n")
+    expect run_command(arguments) == CommandResult { exit_code: 2, stderr: "memlimit: {message}\n" }
+    expect Exec.calls.is_empty()
+  })
+}
+
 test "a list gets a limit, and each of its commands gets its own arguments" {
   with_solution(right, () => {
     write_file("list", "accept ann solve --step 'a b'\naccept bob solve\n")
