@@ -1,3 +1,4 @@
+import file_details
 import system { FakeDisk }
 
 with Fs, Disk, FileInfo, FileControl = FakeDisk.new()
@@ -17,3 +18,36 @@ test "an input with no answer isn't skipped" {
 }
 
 test "there has to be an input" { expect load_files(["a.txt"]) fails error.Error { .. } }
+
+// Where a file may be, and whether an input there has to be noticed.
+table Place        | folder: Path    | is_in_reach: Bool {
+  top              | "cases"         | true
+  subfolder        | "cases/big"     | true
+  hidden_subfolder | "cases/.big"    | true
+  linked_subfolder | "linked"        | true
+  deeper           | "cases/big/old" | false
+  unreadable       | "cases/barred"  | false
+}
+
+test "an input within reach is either used or named, and any other file changes nothing" {
+  place = each(Place.all)
+  input_endings = [".in", ".IN", ".In", ".iN"]
+  ending = each(".in", ".IN", ".In", ".iN", ".out", ".OUT", ".in.bak", ".INI", "_in", "IN")
+  stem = each("", "B", "z.1")
+  for other in Place.all { io.make_folders(other.folder) }
+  file_details.make_symlink("../linked", "cases/linked")
+  file_details.make_symlink("nowhere", "cases/dangling")
+  file_details.make_symlink("circle", "cases/circle")
+  for name in ["{stem}{ending}", "{stem}.out"] { io.save("{place.folder}/{name}", "1\n") }
+  Fs.denied.push("cases/barred")
+
+  has_to_count = place.is_in_reach and input_endings.has(ending)
+  names = load_files(["a.in", "a.out"]) catch e {
+    expect has_to_count and (place, ending) != (Place.top, ".in")
+    subfolder = place.folder.display().trim_prefix("cases")
+    expect "{e}".contains("{subfolder}/{stem}{ending}".trim_prefix("/"))
+    return
+  }
+
+  expect names.filter(name => name != "a.in") == if has_to_count { ["{stem}{ending}"] } else { [] }
+}
