@@ -25,6 +25,8 @@
     alive when another runs.
 13. The limit to set is never above `--at-most`.
 14. A report never points away from memory for a solution that always passed with plenty of room.
+15. No run is made while an input in the folder, or in a readable subfolder directly inside it, is being
+    skipped.
 
 ## Other rules that a user would notice
 - Plenty of room is 4 GiB of address space unless `--room` says otherwise, so that a runaway leak is
@@ -42,7 +44,7 @@
 - A broken or flaky report names only the first input that was caught.
 - Without `-v`, a search that comes to a verdict prints nothing on standard error. A bad input or
   answer gets just the tool's own one line there.
-- A NAME.in with no NAME.out is an error. Other files in the folder are ignored.
+- A NAME.in with no NAME.out is an error. Only the folder's first mistake, in order of names, is reported.
 - An input or an answer has to be a regular file, or a link to one. Otherwise the tool names it and
   exits with 2 before any run. The answers are read then, so a later change to one doesn't matter.
 - Each run opens its input afresh. If that's gone, can't be opened or is no longer a regular file, the

@@ -43,6 +43,14 @@ The report looks like this:
 Options go before the solution's command. It exits with 0 if it found a limit, 1 if the solution is
 broken or flaky, and 2 if it couldn't do the job.
 
+A skipped input could make the limit too low. So before any run, the tool names the culprit and exits
+with 2 if the folder has either of these:
+- A name that ends in `.IN`, `.In` or `.iN`.
+- A subfolder, or a link to one, that directly holds a name ending in `.in`, in any capitals.
+
+It looks no deeper than that, and ignores a subfolder that it can't read. Other files are ignored too,
+including a NAME.out with no NAME.in.
+
 ## One limit for a whole assignment
 List the solutions that should get through, and those that shouldn't, each with a name and a command:
 
@@ -194,6 +202,7 @@ is only tested, and so is printing what it found.
 - Reading the options, such as a SIZE, and handing them and every case to the search.
 - Finding the cases, reading each NAME.out as the answer to its NAME.in, and passing on the solution's
   command.
+- That no run is made while an input in the folder, or in a subfolder, would be skipped.
 - Reading a list, and giving each of its solutions its own name and command.
 - That an `--at-most` which the limit already fits changes no run, and nothing in the report.
 - That a program in a list that can't be started is found before any is short of room.

@@ -9,6 +9,7 @@ pub data Case { name: Text, input: Path, answer: Answer }
 pub fn load(folder: Path) -> List<Case> {
   var cases = List<Case>()
   for name in io.list_names(folder) {
+    check_nothing_skipped(folder, name)
     stem = name.strip_suffix(".in") else continue
     input = file_in(folder, name)
 
@@ -28,6 +29,29 @@ pub fn load(folder: Path) -> List<Case> {
   }
 
   cases
+}
+
+// An input that's passed over could make the limit too low. So this fails if `name` is one in the
+// wrong capitals, or is a subfolder that holds one.
+fn check_nothing_skipped(folder: Path, name: Str) {
+  if names_in(file_in(folder, name)).first_where(looks_like_input) is some(input) {
+    culprit = "{name}/{input}"
+    fail error.other("{culprit} would be skipped: move that subfolder's cases up into {folder}")
+  }
+
+  if looks_like_input(name) and not name.ends_with(".in") {
+    fail error.other("{name} would be skipped: rename it to end in .in, in lower case")
+  }
+}
+
+fn looks_like_input(name: Str) -> Bool { name.lower_ascii().ends_with(".in") }
+
+// Returns nothing unless the path leads to a folder that can be read.
+fn names_in(path: Path) -> List<Text> {
+  io.list_names(path) catch e {
+    if e.reason.is_transient() { fail e }
+    []
+  }
 }
 
 // Opens a case's file. It's the open file that's checked, since the path may lead to another at any

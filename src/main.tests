@@ -192,7 +192,7 @@ test "an input that would be skipped is named, with what to do, and nothing is r
   arguments = each("--cases cases solve", on_list)
   (input, message) = each(
     ("B.IN", `"B.IN" would be skipped: rename it to end in .in, in lower case`),
-    ("big/z.in", `"big/z.in" would be skipped: move that subfolder's cases up into "cases"`),
+    ("big/z.in", `"big/z.in" would be skipped: move that subfolder's cases up into cases`),
   )
   with_solution(right, () => {
     write_file("list", "accept ann solve\n")

@@ -1,5 +1,5 @@
 #!/bin/bash
-# A case's file that's missing or isn't a regular file is named, and the solution isn't blamed.
+# A case's file that's missing, misplaced or unusable is named, and the solution isn't blamed.
 set -eu
 here=$(dirname "$0")
 . "$here/common.sh"
@@ -34,4 +34,21 @@ done
 
 echo hi > answer
 ln -sf ../answer cases/a.out
+expect_exit 0 --repeats 2 --step 1G cat
+
+# An input that would be skipped is named.
+mkdir cases/big elsewhere
+ln -s ../elsewhere cases/linked
+for input in B.IN big/z.in linked/z.iN; do
+  echo hi > cases/$input
+  expect_refusal $input 'touch ran; cat'
+  [ ! -e ran ] || fail "$input: the solution was run"
+  rm cases/$input
+done
+
+# Other files are ignored, and looking for subfolders doesn't hang on a pipe.
+mkdir cases/big/old
+touch cases/z.out cases/big/plan.txt cases/big/old/z.{in,out}
+mkfifo cases/pipe
+ln -s circle cases/circle
 expect_exit 0 --repeats 2 --step 1G cat
