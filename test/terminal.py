@@ -2,8 +2,18 @@
 # From a terminal, the tool does just what it does without one.
 import os, signal
 
-STTY = "stty sane </dev/tty; cat"
 BRIEFLY = ["--cases", "cases", "--repeats", "2", "--room", "1G", "--step", "1G", "--timeout", "3s"]
+
+# Ways to use the terminal, and the tool's exit code for each.
+SOLUTIONS = {
+    "stty sane </dev/tty; cat": 0,
+    "cat; read x </dev/tty": 1,
+    "read x </dev/tty; cat": 0,
+    "echo hello >/dev/tty && cat": 1,
+    "trap '' TTOU; stty sane </dev/tty && cat": 1,
+    "stty sane </dev/tty & wait; cat": 0,
+    "true </dev/tty || cat": 0,
+}
 
 
 def read(name):
@@ -54,6 +64,12 @@ os.mkdir("cases")
 write("cases/a.in", "hi\n")
 write("cases/a.out", "hi\n")
 
+write("list", "accept ann sh -c 'stty sane </dev/tty; cat'\n")
+commands = [(["sh", "-c", script], code) for script, code in SOLUTIONS.items()]
+commands.append((["--margin", "0", "--solutions", "list"], 0))
+without_terminal = [run(command) for command, _ in commands]
+
 terminal = open_terminal()
-code, errors, report = run(["sh", "-c", STTY], terminal)
-assert (code, errors) == (0, ""), (code, errors, report)
+for (command, code), expected in zip(commands, without_terminal):
+    result = run(command, terminal)
+    assert result == expected and result[:2] == (code, ""), (command, result, expected)
