@@ -57,6 +57,8 @@
 - While the tool is suspended, as by Ctrl-Z, the solution runs on but its time isn't counted. Each
   pause costs that run at most a tenth of `--timeout`, or 10 ms if that's more. So a run that's too
   slow can pass, if it ends during a pause.
+- From a terminal, the tool gives up /dev/tty as the solution does, so a list that's typed has to be named
+  as /dev/stdin. Ctrl-Z pauses the search there, but a SIGSTOP that's sent to the job doesn't.
 - A solution that can't be started, or a process that can't be killed within 30 seconds, ends the
   tool with 2.
 - An answer is only judged once the output has ended. If some process outside the run still holds

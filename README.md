@@ -128,6 +128,9 @@ its runtime then reserves more. `--solutions` adds the margin and tries the limi
 This isn't a sandbox. The solution runs as you, in your working folder, and files that it writes stay
 there. Don't run it as root, who may be able to raise the limit.
 
+The solution has no terminal, even if you do, so it can't open /dev/tty. From a terminal, the tool does
+its work in a second copy of itself that has none, and passes Ctrl-C and Ctrl-Z on to that.
+
 A solution that caches its work in a file gets too low a figure, since its later runs find the file
 and skip the work.
 
@@ -208,14 +211,15 @@ is only tested, and so is printing what it found.
 - That a program in a list that can't be started is found before any is short of room.
 - That an answer has to be a regular file, and that a lost or unusable input or answer is named.
 - That a verdict comes with nothing on standard error, unless you give `-v`.
+- That the verdict from a terminal is the one that you'd get without it, and that Ctrl-C and Ctrl-Z work.
 - The report's words, advice and numbers, and the exit code. The proofs stop at the findings that the
   report is made from. Reports on generated solutions are compared with a separate log of their runs,
   and the limit is read back to see that it wasn't rounded down.
 - How often luck misleads the search, which is tried on simulated solutions.
 - Everything that the kernel has to do: that the limit binds the solution alone, that no core file is
   written, the time and stack limits, the figures from /proc, and that a look for leftovers sees them
-  all. The scripts in test/, which need a C compiler, try real programs that abort, hang, lie, leave
-  daemons, kill their parent and lend out their output.
+  all. The scripts in test/, which need a C compiler and Python, try real programs that abort, hang, lie,
+  leave daemons, kill their parent and lend out their output.
 - A process that can't be killed, and a `--room` above the shell's hard limit, on a simulated system.
 
 No test runs a real set-id program. test/confine.sh looks for the kernel's flag that disarms them, but

@@ -5,8 +5,9 @@ limits src/main.stet
   // The folder of cases may hold links to anywhere, and the teacher chooses the solution.
   may read anything
   may run anything
-  only src/solution may use exec.any_program
+  only src/solution, src/session may use exec.any_program
   // A time limit that read the clock itself would run on while the tool is suspended.
   only src/timer may use Clock
-  // The tool never limits itself.
-  nobody may use ProcessControl
+  // The tool never limits itself. It only suspends itself, at Ctrl-Z.
+  nobody may use ProcessControl except ProcessControl.signal
+  only src/session may use ProcessControl.signal

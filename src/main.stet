@@ -15,6 +15,7 @@ import ./report
 import ./roster { Entry }
 import ./runs { Run }
 import ./search { Findings, Plan, Verdict }
+import ./session
 import ./sizes { Limit, WholeMib }
 import ./solution { Solution }
 import ./strays { Sweeper }
@@ -64,9 +65,9 @@ claim before exec.start(_, _) {
 // The processes that a sweep spares were listed before the first run, so none is the solution's.
 claim before Sweeper.new { exec.start never called }
 
-// There's no other way to start a process.
+// There's no other way to start a process, but for the copy of this program that has no terminal.
 claim never uses Exec.spawn except [exec.start]
-claim never uses exec.start except [Solution.run]
+claim never uses exec.start except [Solution.run, session.rerun_without_terminal]
 
 fn Options.plan(self) -> Plan {
   Plan { room: @room.bytes, step: @step.bytes, repeats: @repeats }
@@ -261,7 +262,14 @@ fn run_command_line() -> Bool {
 }
 
 fn main() -> u8 {
-  is_success = run_command_line() catch e {
+  // Runs are only made by a process that found it had no terminal to pass on.
+  claim before run_command_line { session.has_terminal returned false }
+  claim never uses Solution.run except [run_command_line]
+
+  is_success = {
+    if session.has_terminal() { return session.rerun_without_terminal() }
+    run_command_line()
+  } catch e {
     return if e is cli.Error(mistake) { cli.report(mistake) } else { io.report(2, "memlimit: {e}") }
   }
 

@@ -3,7 +3,7 @@
 import fcntl, os, signal, time
 
 BRIEFLY = ["--cases", "cases", "--repeats", "2", "--room", "1G", "--step", "1G"]
-CTRL_C, CTRL_Z = b"\x03", b"\x1a"
+CTRL_C, CTRL_D, CTRL_Z = b"\x03", b"\x04", b"\x1a"
 
 # Ways to use the terminal, and the tool's exit code for each.
 SOLUTIONS = {
@@ -145,3 +145,21 @@ for kind in signal.SIGTERM, signal.SIGHUP, signal.SIGKILL:
 for (command, code), expected in zip(commands, without_terminal):
     result = finish(start(command, terminal))
     assert result == expected and result[:2] == (code, ""), (command, result, expected)
+
+# The solution still gets its arguments and variables, in any bytes.
+os.environb[b"COURSE"] = b"\xe9"
+script = 'printf "[%s]" "$COURSE" "$@" >seen; cat'
+assert finish(start(["sh", "-c", script, "sh", "", b"-a \xff"], terminal))[:2] == (0, "")
+assert open("seen", "rb").read() == b"[\xe9][][-a \xff]"
+
+# A list may come from a pipe, or be typed.
+source, sink = os.pipe()
+os.write(sink, b"accept ann cat\n")
+os.close(sink)
+os.set_inheritable(source, True)
+os.write(terminal, b"accept ann cat\n" + CTRL_D)
+for name in f"/dev/fd/{source}", "/dev/stdin":
+    assert finish(start(["--margin", "0", "--solutions", name], terminal))[:2] == (0, "")
+
+code, errors, _ = finish(start(["./missing"], terminal))
+assert code == 2 and errors.startswith("memlimit: can't run") and errors.count("\n") == 1
