@@ -146,6 +146,15 @@ hog: rejected, needs 22.0 MiB
 No limit: 25 MiB would be above --room.
 END
 
+# It always passes at 24 MiB, but fails from 30 up to 40.
+sed 's/25088/30720/; s/26624/40960/' gap.sh > high_gap.sh
+printf '%s\n' 'accept ann sh high_gap.sh' 'reject hog sh need.sh 51200' > list
+expect_report 1 --at-most 24M <<END
+ann: accepted, needs 40.0 MiB
+hog: rejected, needs 50.0 MiB
+No limit: an accepted solution failed at --at-most or above.
+END
+
 # A list may come from a pipe, and name a file in any bytes.
 cp need.sh $'caf\xe9.sh'
 expect_exit 0 --repeats 2 --solutions <(printf 'accept ann sh caf\xe9.sh 20480\n')
