@@ -403,6 +403,29 @@ test "no cut is noted if there's no limit" {
     """
 }
 
+// The solution passes from `need` MiB on, except in its gap.
+test "a list's last line only says what its runs showed" (need: Mib, gap: Appetite, most: Mib) {
+  small = Plan { room: 20 * mib, step: mib, repeats: 2 }
+  var log = List<Tried>()
+  assessment = assignment.assess(small, 25, most * mib, [:accept], 1, (_, input, limit) => {
+    passed = limit >= need * mib and not gap.need <= limit / mib < gap.need + gap.spread
+    log.push(Tried { input, limit, passed })
+    if passed { passing } else { aborting }
+  })
+
+  report = render_assessment(assessment, small, ["ann"], ["a.in"])
+  highest_failure = log.filter(run => not run.passed).map(run => run.limit).max() else 0
+  if highest_failure == small.room {
+    expect report.lines().last() == "No limit: an accepted solution has no figure."
+  } else if highest_failure >= most * mib {
+    expect report.lines().last() == "No limit: an accepted solution failed at --at-most or above."
+  } else {
+    expect log.any(run => {
+      highest_failure < run.limit <= most * mib and report.ends_with("-v {run.limit >> 10})\n")
+    })
+  }
+}
+
 test "a solution with no figure gets its own report, indented" {
   list = [accept("ann", 5 << 20), reject("hog", 40960), reject("bug", 9 << 20)]
   expect report_on_list(list) == """
