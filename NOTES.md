@@ -1,9 +1,7 @@
 # Notes
 
 ## Open questions about the spec
-- What should happen when an accepted solution needs more than `--at-most`? The ticket makes the limit
-  SIZE even then, but that would shut the solution out, which rule 10 forbids. Rule 10 is kept: the
-  report ends with "No limit: an accepted solution needs more than --at-most.", and the exit code is 1.
+None.
 
 ## Rules that must always hold
 1. A solution that fails even once with plenty of room never gets a memory figure.
@@ -86,5 +84,5 @@ With `--solutions`:
 - A limit that's cut to `--at-most` is tried like any other, and the uncut one isn't tried.
 - `--at-most` only costs the limit if an accepted solution failed at that size or above. If its figure
   is higher just because of a coarse `--step`, it's tried there, and its figure falls if it passes.
-- If an accepted solution has no figure, that's the reason given for no limit, even if another needs
-  more than `--at-most`.
+- If an accepted solution has no figure, that's the reason given for no limit, even if it or another
+  failed at `--at-most` or above.

@@ -89,7 +89,7 @@ before it's tried or compared with `--room`. With `--at-most 14M`, the report ab
     Limit to set: 14 MiB (ulimit -v 14336)
 
 Only the margin can be cut. If an accepted solution fails at that size or above, there's no limit, and
-the report ends with "No limit: an accepted solution needs more than --at-most." Plenty of room is
+the report ends with "No limit: an accepted solution failed at --at-most or above." Plenty of room is
 still `--room`, so a figure may be above `--at-most`.
 
 It exits with 0 if there's a limit and every rejected solution is stopped, and otherwise with 1. If it

@@ -74,7 +74,7 @@ fn describe_ruling(ruling: Ruling) -> Text {
   match ruling {
     :limit(limit, _) => "Limit to set: {limit >> 20} MiB (ulimit -v {limit >> 10})"
     :no_figure => "No limit: an accepted solution has no figure."
-    :above_ceiling => "No limit: an accepted solution needs more than --at-most."
+    :above_ceiling => "No limit: an accepted solution failed at --at-most or above."
     :above_room(whole_mib) => "No limit: {whole_mib} MiB would be above --room."
   }
 }

@@ -392,7 +392,7 @@ test "a cut is noted just before the limit, and it's the cut limit that stops a 
 test "no cut is noted if there's no limit" {
   (ceiling, reason) = each(
     (80 * mib, "80 MiB would be above --room"),
-    (19 * mib, "an accepted solution needs more than --at-most"),
+    (19 * mib, "an accepted solution failed at --at-most or above"),
   )
   list = [accept("ann", 20480), reject("hog", 40960)]
   expect report_on_list(list, 400, 64 * mib, ceiling) == """

@@ -85,7 +85,7 @@ END
 expect_report 1 --at-most 19M <<END
 ann: accepted, needs 20.0 MiB
 hog: rejected, needs 40.0 MiB
-No limit: an accepted solution needs more than --at-most.
+No limit: an accepted solution failed at --at-most or above.
 END
 
 echo 'reject lean sh need.sh 11264' >> list
@@ -152,6 +152,13 @@ printf '%s\n' 'accept ann sh high_gap.sh' 'reject hog sh need.sh 51200' > list
 expect_report 1 --at-most 24M <<END
 ann: accepted, needs 40.0 MiB
 hog: rejected, needs 50.0 MiB
+No limit: an accepted solution failed at --at-most or above.
+END
+
+printf '%s sh need.sh %s\n' 'accept bob' 8192 'accept ann' 20480 > list
+expect_report 1 --at-most 19M <<END
+bob: accepted, needs 8.0 MiB
+ann: accepted, needs 20.0 MiB
 No limit: an accepted solution failed at --at-most or above.
 END
 
