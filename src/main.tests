@@ -202,6 +202,29 @@ test "an input that would be skipped is named, with what to do, and nothing is r
   })
 }
 
+test "an answer that begins with a byte order mark is named, and nothing is run" {
+  with_solution(right, () => {
+    write_file("cases/b.in", "7 6\n")
+    write_file("cases/b.out", "\u{feff}42\n")
+    expect run_command("--cases cases solve") == CommandResult {
+      exit_code: 2,
+      stderr: "memlimit: \"b.out\" begins with a byte order mark: save it without one\n",
+    }
+
+    expect Exec.calls.is_empty()
+  })
+}
+
+test "a list may begin with a byte order mark" {
+  with_solution(right, () => {
+    write_file("list", "\u{feff}# Week 3\naccept ann solve\n")
+    expect run_command(on_list) == CommandResult {
+      exit_code: 0,
+      stdout: "ann: accepted, needs 1.0 MiB\nLimit to set: 2 MiB (ulimit -v 2048)\n",
+    }
+  })
+}
+
 test "a list gets a limit, and each of its commands gets its own arguments" {
   with_solution(right, () => {
     write_file("list", "accept ann solve --step 'a b'\naccept bob solve\n")
