@@ -51,3 +51,22 @@ test "an input within reach is either used or named, and any other file changes 
 
   expect names.filter(name => name != "a.in") == if has_to_count { ["{stem}{ending}"] } else { [] }
 }
+
+test "an answer is refused if a whole byte order mark begins it, and is otherwise kept as it is" {
+  (before, after) = (each("", " ", "\n", "4"), each("", "2\n"))
+  mark = "\u{feff}".bytes[..each(0..=3)]
+  text = concat([before, mark, after])
+  io.make_folders("cases")
+  io.save("cases/a.out", text)
+  for other in ["a.in", "unused.out"] { io.save("cases/{other}", "\u{feff}1\n") }
+
+  is_marked = before == "" and mark.size == 3
+  cases = load("cases") catch e {
+    expect is_marked and "{e}".contains("a.out") and "{e}".contains("byte order mark")
+    return
+  }
+
+  var checker = cases[0].answer.checker()
+  checker.add(text)
+  expect not is_marked and checker.is_right()
+}

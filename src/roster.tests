@@ -50,3 +50,18 @@ test "any line is skipped, read or refused as that line" (line: List<u8>) {
 
   expect entries.size <= 2
 }
+
+fn entries_or_mistake(list: [u8]) -> (List<Entry>, BadList?) {
+  entries = parse(list) catch mistake { return ([], mistake) }
+  (entries, none)
+}
+
+test "any list reads the same after a byte order mark" (rest: List<u8>) {
+  list = concat([each("accept ann ./ann", "reject ", "#", " ", "\n"), rest, "\naccept bob ./bob"])
+  expect entries_or_mistake(concat(["\u{feff}", list])) == entries_or_mistake(list)
+}
+
+// A mark anywhere else is ordinary text.
+expect parse("{each("\u{feff}", " ")}\u{feff}accept ann ./ann") fails :bad_line(1, :unknown_role)
+expect parse("\n\u{feff}accept ann ./ann") fails :bad_line(2, :unknown_role)
+expect parse("accept \u{feff}ann ./ann")[0].name == "\u{feff}ann"
