@@ -51,6 +51,9 @@ with 2 if the folder has either of these:
 It looks no deeper than that, and ignores a subfolder that it can't read. Other files are ignored too,
 including a NAME.out with no NAME.in.
 
+It also names an answer that begins with a byte order mark (the bytes EF BB BF, which some editors add),
+and exits with 2 before any run. An input is passed on as it is.
+
 ## One limit for a whole assignment
 List the solutions that should get through, and those that shouldn't, each with a name and a command:
 
@@ -65,8 +68,9 @@ With that in the file week3, `out/memlimit --cases cases --solutions week3` prin
     Limit to set: 15 MiB (ulimit -v 15360)
 
 Spaces, tabs and CRs separate words, and text in single or double quotes is kept whole. Nothing else is
-special, and commands run in your working folder. Blank lines and lines that begin with `#` are skipped.
-Names have to differ, and at least one solution has to be accepted.
+special, and commands run in your working folder. Blank lines and lines that begin with `#` are skipped,
+and so is one byte order mark at the very start. Names have to differ, and at least one solution has to
+be accepted.
 
 Each solution is measured as it would be alone. The limit is the highest accepted figure plus
 `--margin`, rounded up to a whole MiB, and every solution with a figure is then tried at exactly that:
@@ -209,7 +213,8 @@ is only tested, and so is printing what it found.
 - Reading a list, and giving each of its solutions its own name and command.
 - That an `--at-most` which the limit already fits changes no run, and nothing in the report.
 - That a program in a list that can't be started is found before any is short of room.
-- That an answer has to be a regular file, and that a lost or unusable input or answer is named.
+- That an answer has to be a regular file with no byte order mark at its start, and that a lost or
+  unusable input or answer is named.
 - That a verdict comes with nothing on standard error, unless you give `-v`.
 - That the verdict from a terminal is the one that you'd get without it, and that Ctrl-C and Ctrl-Z work.
 - The report's words, advice and numbers, and the exit code. The proofs stop at the findings that the

@@ -3,6 +3,9 @@ import error
 import io
 import ./answer { Answer }
 
+// Some editors begin a file with this, and don't show it.
+pub const byte_order_mark = "\u{feff}"
+
 pub data Case { name: Text, input: Path, answer: Answer }
 
 // Returns at least one case, in order of their names.
@@ -17,11 +20,17 @@ pub fn load(folder: Path) -> List<Case> {
     if io.stat(input)?.kind != :file { fail error.other("{name} isn't a regular file") }
     _ = io.open(input)
 
-    answer = open_regular(file_in(folder, "{stem}.out")) catch io.Error { reason: :missing, .. } {
+    answer_name = "{stem}.out"
+    answer = open_regular(file_in(folder, answer_name)) catch io.Error { reason: :missing, .. } {
       fail error.other("{name} has no answer: expected {stem}.out beside it")
     }
 
-    cases.push(Case { name, input, answer: Answer(answer.read_all()) })
+    expected = answer.read_all()
+    if expected.starts_with(byte_order_mark) {
+      fail error.other("{answer_name} begins with a byte order mark: save it without one")
+    }
+
+    cases.push(Case { name, input, answer: Answer(expected) })
   }
 
   if cases.is_empty() {

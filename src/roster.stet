@@ -1,5 +1,6 @@
 // Reads the teacher's list of solutions. Each line is `accept` or `reject`, a name and a command.
 import system
+import ./cases { byte_order_mark }
 
 const blanks = ascii_set(" \t\r")
 
@@ -28,8 +29,9 @@ pub BadList is Shown {
 
 // Returns the solutions in the list's order.
 pub fn parse(list: [u8]) -> List<Entry> {
+  unmarked = list.strip_prefix(byte_order_mark) else list
   var entries = List<Entry>(), names = Set<Text>()
-  for index, line in list.split('\n').list() {
+  for index, line in unmarked.split('\n').list() {
     first = line.get(line.skip(0, blanks)) else continue
     if first == '#' { continue }
 
