@@ -1,10 +1,5 @@
 # Notes
 
-## Open questions about the spec
-- Which last line should a list get if an accepted solution has no figure, and it or another also failed
-  at `--at-most` or above? It's "No limit: an accepted solution has no figure.", since a higher
-  `--at-most` wouldn't help.
-
 ## Rules that must always hold
 1. A solution that fails even once with plenty of room never gets a memory figure.
 2. A run only counts as surviving if its answer is right.
@@ -86,3 +81,5 @@ With `--solutions`:
 - A limit that's cut to `--at-most` is tried like any other, and the uncut one isn't tried.
 - `--at-most` only costs the limit if an accepted solution failed at that size or above. If its figure
   is higher just because of a coarse `--step`, it's tried there, and its figure falls if it passes.
+- If there are several reasons for no limit, "No limit: an accepted solution has no figure." comes first,
+  then a failure at `--at-most` or above, and then a limit above `--room`.
