@@ -70,3 +70,25 @@ test "an answer is refused if a whole byte order mark begins it, and is otherwis
   checker.add(text)
   expect not is_marked and checker.is_right()
 }
+
+fn refusal_of(names: [Str]) -> Text {
+  _ = load_files(names) catch e { return "{e}" }
+  panic("expected a refusal")
+}
+
+test "a link to nothing is an irregular file as an input, and a missing one as an answer" {
+  (link, other, message) = each(
+    ("a.in", "a.out", `"a.in" isn't a regular file`),
+    ("a.out", "a.in", `"a.in" has no answer: expected a.out beside it`),
+  )
+  io.make_folders("cases")
+  file_details.make_symlink("nowhere", "cases/{link}")
+  expect refusal_of([other]) == message
+}
+
+test "an input that can't be opened is refused before its answer is looked for" {
+  io.make_folders("cases")
+  io.save("cases/a.in", "1\n")
+  file_details.chmod("cases/a.in", 0)
+  expect refusal_of([]) == `"cases/a.in": access is denied`
+}

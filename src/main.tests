@@ -332,3 +332,17 @@ test "a program that can't be started is found before anything is short of room"
     expect lines.size == 3 and lines[2].starts_with("memlimit: can't run missing")
   })
 }
+
+test "of several mistakes, --room's is reported first, then the list's, then the folder's" {
+  (hard_limit, list, message) = each(
+    (1 << 30, "wrong", "--room is above"),
+    (4 << 30, "wrong", "line 1 of the list"),
+    (4 << 30, "accept ann missing", "\"a.in\" has no answer"),
+  )
+  with_solution(right, () => {
+    write_file("list", list)
+    Process.resource_limit.answer_next(:ok(hard_limit, hard_limit))
+    result = run_command("--cases lonely --solutions list")
+    expect result.exit_code == 2 and result.stderr.contains(message)
+  })
+}
