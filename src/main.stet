@@ -11,51 +11,14 @@ import unix { Process }
 import ./answer { Answer }
 import ./assignment { Assessment, Ceiling, Percent }
 import ./cases { Case }
+import ./command_line { CommandLine, Options }
 import ./report
 import ./roster { Entry }
 import ./runs { Run }
 import ./search { Findings, Plan, Verdict }
 import ./session
-import ./sizes { Limit, WholeMib }
 import ./solution { Solution }
 import ./strays { Sweeper }
-
-const default_margin = 25
-
-data Options {
-  cases: cli.File,                          // the folder of inputs and answers: NAME.in, NAME.out
-  room: Limit = Limit { bytes: 4 << 30 },   // the limit that counts as plenty of room
-  step: Limit = Limit { bytes: 64 << 10 },  // how closely to find the limit
-  repeats: Repeats = 5,                     // how many times each input has to pass
-  timeout: TimeLimit = 10s,                 // how long one run may take
-  solutions: cli.File?,                     // in place of PROGRAM, a list to find one limit for
-  margin: Percent?,                         // what to add to a list's limit (25 by default)
-  at_most: WholeMib?,                       // the highest limit to set for a list, in whole MiB
-  verbose: Bool,                            // print each run on standard error
-}
-  where step.bytes <= room.bytes, "--step is larger than --room",
-    margin is none or solutions is not none, "--margin needs --solutions",
-    at_most is none or solutions is not none, "--at-most needs --solutions"
-
-// Finds the smallest address-space limit under which a solution still gives the right answers.
-data CommandLine { options: Options, program: cli.Setting, arguments: cli.Rest }
-  where options.solutions is none, "--solutions can't be given with a command"
-
-type Repeats = u32 where it >= 2, "must be at least 2"
-type TimeLimit = Duration where it > 0s, "must be more than 0s"
-
-Options is cli.Cli {
-  cases as "--cases FOLDER",
-  room as "--room SIZE",
-  step as "--step SIZE",
-  timeout as "--timeout TIME",
-  solutions as "--solutions FILE",
-  margin as "--margin PERCENT",
-  at_most as "--at-most SIZE",
-  verbose as "-v --verbose"
-}
-
-CommandLine is cli.Cli { program as "PROGRAM", arguments as "ARGUMENT" }
 
 // No run begins until every earlier one has been swept up.
 claim before exec.start(_, _) {
@@ -68,10 +31,6 @@ claim before Sweeper.new { exec.start never called }
 // There's no other way to start a process, but for the copy of this program that has no terminal.
 claim never uses Exec.spawn except [exec.start]
 claim never uses exec.start except [Solution.run, session.rerun_without_terminal]
-
-fn Options.plan(self) -> Plan {
-  Plan { room: @room.bytes, step: @step.bytes, repeats: @repeats }
-}
 
 fn run(options: Options, program: Str, arguments: [Text]) -> Verdict {
   // There's one search, on the teacher's terms and all her cases, and the report is of that search.
@@ -175,7 +134,7 @@ fn run_list(options: Options, list: Path) -> Assessment {
   loaded = cases.load(options.cases.path())
   solutions = entries.map(entry => Solution(entry.program, entry.arguments, options.timeout))
 
-  margin = options.margin else default_margin
+  margin = options.margin_or_default()
   ceiling = options.at_most?.bytes
   assessment = assess_solutions(plan, margin, ceiling, entries, solutions, loaded, options.verbose)
   names = entries.map(entry => copy entry.name)
