@@ -8,14 +8,13 @@ import error
 import exec
 import io
 import unix { Process }
-import ./answer { Answer }
 import ./assignment { Assessment, Ceiling, Percent }
-import ./cases { Case }
+import ./bench { Bench, is_case }
 import ./command_line { CommandLine, Options }
 import ./report
-import ./roster { Entry }
+import ./roster { Entry, Role }
 import ./runs { Run }
-import ./search { Findings, Plan, Verdict }
+import ./search { Findings }
 import ./session
 import ./solution { Solution }
 import ./strays { Sweeper }
@@ -32,33 +31,21 @@ claim before Sweeper.new { exec.start never called }
 claim never uses Exec.spawn except [exec.start]
 claim never uses exec.start except [Solution.run, session.rerun_without_terminal]
 
-fn run(options: Options, program: Str, arguments: [Text]) -> Verdict {
+// Measures one solution and prints its report. Returns whether it got a figure.
+fn report_on_solution(options: Options, program: Str, arguments: [Text]) -> Bool {
   // There's one search, on the teacher's terms and all her cases, and the report is of that search.
   claim measure_solution.calls.size <= 1
   claim never uses Solution.run except [measure_solution]
-  claim before measure_solution(plan, _, loaded, _) {
-    (plan.room, plan.step) == (options.room.bytes, options.step.bytes)
-      and plan.repeats == options.repeats
-      and cases.load returned loaded
-  }
-
+  claim before measure_solution(bench, _) { bench.follows(options) }
   claim before report.render(findings, _, _) { measure_solution returned findings }
 
-  plan = options.plan()
-  check_room(plan.room)
-  loaded = cases.load(options.cases.path())
-  solution = Solution(program, arguments, options.timeout)
-
-  findings = measure_solution(plan, solution, loaded, options.verbose)
-  io.write_stdout(report.render(findings, plan, loaded.map(case => copy case.name)))
-  findings.verdict
+  bench = Bench(options)
+  findings = measure_solution(bench, Solution(program, arguments, options.timeout))
+  io.write_stdout(report.render(findings, bench.plan, bench.input_names()))
+  findings.verdict is :measured(_)
 }
 
-spec fn is_case(case: Case, input: Path, answer: Answer) -> Bool {
-  input == case.input and answer.text == case.answer.text
-}
-
-fn measure_solution(plan: Plan, solution: Solution, loaded: [Case], is_verbose: Bool) -> Findings {
+fn measure_solution(bench: Bench, solution: Solution) -> Findings {
   // The search's trials are the solution's runs, one for one and in order.
   claim if succeeds {
     search.attempt.calls.map(call => call.result?.run.outcome)
@@ -68,7 +55,7 @@ fn measure_solution(plan: Plan, solution: Solution, loaded: [Case], is_verbose: 
   // Each run is recorded under its own input and limit, and nothing else is recorded.
   claim if succeeds {
     every Solution.run(_, path, answer, limit) returned outcome {
-      any input, case in loaded {
+      any input, case in bench.cases {
         is_case(case, path, answer) and result.histories[input].runs.has(Run { limit, outcome })
       }
     }
@@ -78,7 +65,7 @@ fn measure_solution(plan: Plan, solution: Solution, loaded: [Case], is_verbose: 
     every input, history in result.histories {
       every recorded in history.runs {
         any Solution.run(_, path, answer, limit) returned outcome {
-          is_case(loaded[input], path, answer) and recorded == Run { limit, outcome }
+          is_case(bench.cases[input], path, answer) and recorded == Run { limit, outcome }
         }
       }
     }
@@ -86,35 +73,42 @@ fn measure_solution(plan: Plan, solution: Solution, loaded: [Case], is_verbose: 
 
   // Whatever was recorded, no run at the figure or above it went wrong, and roomy ones are above.
   claim if succeeds and result.verdict is :measured(figure) {
-    figure.limit <= plan.room
+    figure.limit <= bench.plan.room
       and every Solution.run(_, _, _, limit) returned outcome {
         limit < figure.limit or (outcome.is_answer_right and outcome.exit is :exited(0))
       }
   }
 
-  search.measure(plan, loaded.size, (input, limit) => {
-    case = loaded[input]
-    outcome = solution.run(case.input, case.answer, limit)
-    if is_verbose {
-      io.print_error(report.describe_run(case.name, limit, outcome))
-    }
-
-    outcome
-  })
+  search.measure(bench.plan, bench.cases.size, (input, limit) => bench.run(solution, input, limit))
 }
 
-fn run_list(options: Options, list: Path) -> Assessment {
+// A solution from the list, ready to run.
+data Candidate { name: Text, role: Role, solution: Solution }
+
+fn prepare(entries: [Entry], time_limit: Duration) -> List<Candidate> {
+  claim if succeeds { is_whole_list(result, entries) }
+
+  var candidates = List<Candidate>()
+  for entry in entries {
+    solution = Solution(entry.program, entry.arguments, time_limit)
+    candidates.push(Candidate { name: entry.name, role: entry.role, solution })
+  }
+
+  candidates
+}
+
+// Assesses a list and prints its report. Returns whether there's a limit that stops every rejected
+// solution.
+fn report_on_list(options: Options, list: Path) -> Bool {
   // There's one assessment, on the teacher's terms, of her whole list on all her cases, and the
   // report is of that assessment.
   claim assess_solutions.calls.size <= 1
   claim never uses Solution.run except [assess_solutions]
-  claim before assess_solutions(plan, margin, ceiling, entries, _, loaded, _) {
-    (plan.room, plan.step) == (options.room.bytes, options.step.bytes)
-      and plan.repeats == options.repeats
+  claim before assess_solutions(bench, margin, ceiling, candidates) {
+    bench.follows(options)
       and margin == (options.margin else 25)
       and ceiling == options.at_most?.bytes
-      and roster.parse returned entries
-      and cases.load returned loaded
+      and any roster.parse returned entries { is_whole_list(candidates, entries) }
   }
 
   claim before report.render_assessment(assessment, _, _, _) {
@@ -128,41 +122,36 @@ fn run_list(options: Options, list: Path) -> Assessment {
     }
   }
 
-  plan = options.plan()
-  check_room(plan.room)
   entries = roster.parse(io.read(list))
-  loaded = cases.load(options.cases.path())
-  solutions = entries.map(entry => Solution(entry.program, entry.arguments, options.timeout))
-
-  margin = options.margin_or_default()
-  ceiling = options.at_most?.bytes
-  assessment = assess_solutions(plan, margin, ceiling, entries, solutions, loaded, options.verbose)
-  names = entries.map(entry => copy entry.name)
-  io.write_stdout(
-    report.render_assessment(assessment, plan, names, loaded.map(case => copy case.name))
-  )
-  assessment
+  bench = Bench(options)
+  candidates = prepare(entries, options.timeout)
+  assessment =
+    assess_solutions(bench, options.margin_or_default(), options.at_most?.bytes, candidates)
+  names = candidates.map(candidate => copy candidate.name)
+  io.write_stdout(report.render_assessment(assessment, bench.plan, names, bench.input_names()))
+  assessment.is_success()
 }
 
-spec fn was_made(trial: assignment.Trial, solutions: [Solution], loaded: [Case]) -> Bool {
+// There's one for each entry, in order and with its role.
+spec fn is_whole_list(candidates: [Candidate], entries: [Entry]) -> Bool {
+  candidates.size == entries.size
+    and every at, candidate in candidates { candidate.role == entries[at].role }
+}
+
+spec fn was_made(trial: assignment.Trial, bench: Bench, candidates: [Candidate]) -> Bool {
   any Solution.run(solution, path, answer, limit) returned outcome {
-    solution == solutions[trial.solution]
-      and is_case(loaded[trial.input], path, answer)
+    solution == candidates[trial.solution].solution
+      and is_case(bench.cases[trial.input], path, answer)
       and trial.run == Run { limit, outcome }
   }
 }
 
 fn assess_solutions(
-  plan: Plan,
+  bench: Bench,
   margin: Percent,
   ceiling: Ceiling?,
-  entries: [Entry],
-  solutions: [Solution],
-  loaded: [Case],
-  is_verbose: Bool,
+  candidates: [Candidate],
 ) -> Assessment {
-  require solutions.size == entries.size
-
   // The assessment's trials are the solutions' runs, one for one and in order.
   claim if succeeds {
     assignment.attempt.calls.map(call => call.result?.run.outcome)
@@ -171,33 +160,35 @@ fn assess_solutions(
 
   // Each trial is a run of its own solution, on its own input and under its own limit.
   claim if succeeds {
-    not any assignment.attempt returned trial { not was_made(trial, solutions, loaded) }
+    not any assignment.attempt returned trial { not was_made(trial, bench, candidates) }
   }
 
   claim if succeeds {
-    result.standings.size == entries.size
-      and every at, standing in result.standings { standing.role == entries[at].role }
+    result.standings.size == candidates.size
+      and every at, standing in result.standings { standing.role == candidates[at].role }
   }
 
   // The ruling is on the terms that were given.
   claim if succeeds {
-    assignment.is_fair_ruling(result.ruling, margin, ceiling, plan.room, result.standings)
+    assignment.is_fair_ruling(result.ruling, margin, ceiling, bench.plan.room, result.standings)
   }
 
   claim if succeeds and result.ruling is :limit(limit, _) and ceiling is some(most) {
     limit <= most
   }
 
-  roles = entries.map(entry => entry.role)
-  assignment.assess(plan, margin, ceiling, roles, loaded.size, (solution, input, limit) => {
-    case = loaded[input]
-    outcome = solutions[solution].run(case.input, case.answer, limit)
-    if is_verbose {
-      io.print_error(report.describe_run("{entries[solution].name}: {case.name}", limit, outcome))
-    }
-
-    outcome
-  })
+  roles = candidates.map(candidate => candidate.role)
+  assignment.assess(
+    bench.plan,
+    margin,
+    ceiling,
+    roles,
+    bench.cases.size,
+    (solution, input, limit) => {
+      candidate = candidates[solution]
+      bench.run(candidate.solution, input, limit, candidate.name)
+    },
+  )
 }
 
 // A child can't be given more than this program's own hard limit.
@@ -214,10 +205,12 @@ fn run_command_line() -> Bool {
     if e.reason is not :too_few { fail e }
     options = cli.read<Options>("memlimit")
     list = options.solutions else fail e
-    return run_list(options, list.path()).is_success()
+    check_room(options.room.bytes)
+    return report_on_list(options, list.path())
   }
 
-  run(line.options, line.program.text(), line.arguments.texts()) is :measured(_)
+  check_room(line.options.room.bytes)
+  report_on_solution(line.options, line.program.text(), line.arguments.texts())
 }
 
 fn main() -> u8 {
