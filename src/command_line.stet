@@ -1,4 +1,4 @@
-// What the teacher may type. The comments on these types are the text of --help.
+// What the teacher may type. The comments on Options and CommandLine are the text of --help.
 import cli
 import ./assignment { Percent }
 import ./search { Plan }
@@ -22,13 +22,13 @@ pub data Options {
     at_most is none or solutions is not none, "--at-most needs --solutions"
 
 // Finds the smallest address-space limit under which a solution still gives the right answers.
-pub data CommandLine { options: Options, program: cli.Setting, arguments: cli.Rest }
+data CommandLine { options: Options, program: cli.Setting, arguments: cli.Rest }
   where options.solutions is none, "--solutions can't be given with a command"
 
 pub type Repeats = u32 where it >= 2, "must be at least 2"
 pub type TimeLimit = Duration where it > 0s, "must be more than 0s"
 
-pub Options is cli.Cli {
+Options is cli.Cli {
   cases as "--cases FOLDER",
   room as "--room SIZE",
   step as "--step SIZE",
@@ -39,7 +39,22 @@ pub Options is cli.Cli {
   verbose as "-v --verbose"
 }
 
-pub CommandLine is cli.Cli { program as "PROGRAM", arguments as "ARGUMENT" }
+CommandLine is cli.Cli { program as "PROGRAM", arguments as "ARGUMENT" }
+
+pub type Job = single(program: Text, arguments: List<Text>) | list(Path)
+
+pub fn read() -> (Options, Job) {
+  // std/cli can't make PROGRAM optional, so a line that has none is read again without it.
+  line = cli.read<CommandLine>("memlimit") catch e {
+    if e.reason is not :too_few { fail e }
+    options = cli.read<Options>("memlimit")
+    list = options.solutions?.path() else fail e
+    return (options, :list(list))
+  }
+
+  job = Job.single(line.program.text(), line.arguments.texts())
+  (line.options, job)
+}
 
 pub fn Options.plan(self) -> Plan {
   Plan { room: @room.bytes, step: @step.bytes, repeats: @repeats }
