@@ -3,8 +3,7 @@
 import ./roster { Role }
 import ./runs { History, Outcome, Run }
 import ./search { Findings, Plan, Step, Verdict, is_checked, is_fair, is_within_room }
-
-const mib = 1 << 20
+import ./sizes { mib }
 
 pub type Percent = Int where it >= 0, "must be 0 or more"
 

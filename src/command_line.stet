@@ -2,14 +2,14 @@
 import cli
 import ./assignment { Percent }
 import ./search { Plan }
-import ./sizes { Limit, WholeMib }
+import ./sizes { Limit, WholeMib, gib, kib }
 
 const default_margin = 25
 
 pub data Options {
   cases: cli.File,                          // the folder of inputs and answers: NAME.in, NAME.out
-  room: Limit = Limit { bytes: 4 << 30 },   // the limit that counts as plenty of room
-  step: Limit = Limit { bytes: 64 << 10 },  // how closely to find the limit
+  room: Limit = Limit { bytes: 4 * gib },   // the limit that counts as plenty of room
+  step: Limit = Limit { bytes: 64 * kib },  // how closely to find the limit
   repeats: Repeats = 5,                     // how many times each input has to pass
   timeout: TimeLimit = 10s,                 // how long one run may take
   solutions: cli.File?,                     // in place of PROGRAM, a list to find one limit for

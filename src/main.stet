@@ -12,6 +12,7 @@ import ./command_line
 import ./list_job
 import ./session
 import ./single_job
+import ./sizes { kib }
 import ./solution { Solution }
 import ./strays { Sweeper }
 
@@ -30,7 +31,7 @@ claim never uses exec.start except [Solution.run, session.rerun_without_terminal
 // A child can't be given more than this program's own hard limit.
 fn check_room(room: Int) {
   if Process.resource_limit(:memory) is :ok(_, hard) and hard < room {
-    fail error.other("--room is above this shell's own limit of {hard >> 10} KiB")
+    fail error.other("--room is above this shell's own limit of {hard / kib} KiB")
   }
 }
 

@@ -4,6 +4,7 @@ import exec { Script }
 import file_details
 import system
 import server/scenarios { CommandResult, main_host, run_command, start_command, write_file }
+import ./sizes { gib, mib }
 
 with scenarios
 
@@ -91,7 +92,7 @@ test "an input that isn't a regular file is refused, and nothing is run" {
 
 test "--room may be as high as the shell's own hard limit, and no higher" {
   with_solution(right, () => {
-    Process.resource_limit.answer_next(:ok(512 << 20, 1 << 30))
+    Process.resource_limit.answer_next(:ok(512 * mib, gib))
     expect run_command("--cases cases --room 1048580K solve") == CommandResult {
       exit_code: 2,
       stderr: "memlimit: --room is above this shell's own limit of 1048576 KiB\n",
@@ -99,7 +100,7 @@ test "--room may be as high as the shell's own hard limit, and no higher" {
 
     expect Exec.calls.is_empty()
 
-    Process.resource_limit.answer_next(:ok(512 << 20, 1 << 30))
+    Process.resource_limit.answer_next(:ok(512 * mib, gib))
     expect run_command("--cases cases --room 1G solve").exit_code == 0
   })
 }
@@ -317,7 +318,7 @@ test "a mistake in a list or its options is found before any run" {
 test "so is a --room above the shell's own hard limit" {
   with_solution(right, () => {
     write_file("list", "accept ann solve")
-    Process.resource_limit.answer_next(:ok(2 << 20, 2 << 20))
+    Process.resource_limit.answer_next(:ok(2 * mib, 2 * mib))
     expect run_command(on_list).exit_code == 2 and Exec.calls.is_empty()
   })
 }
@@ -335,9 +336,9 @@ test "a program that can't be started is found before anything is short of room"
 
 test "of several mistakes, --room's is reported first, then the list's, then the folder's" {
   (hard_limit, list, message) = each(
-    (1 << 30, "wrong", "--room is above"),
-    (4 << 30, "wrong", "line 1 of the list"),
-    (4 << 30, "accept ann missing", "\"a.in\" has no answer"),
+    (gib, "wrong", "--room is above"),
+    (4 * gib, "wrong", "line 1 of the list"),
+    (4 * gib, "accept ann missing", "\"a.in\" has no answer"),
   )
   with_solution(right, () => {
     write_file("list", list)

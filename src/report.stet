@@ -5,7 +5,7 @@ import unix
 import ./assignment { Assessment, Ruling, Standing }
 import ./runs { Exit, History, Memory, Outcome }
 import ./search { Figure, Findings, Plan }
-import ./sizes { format_limit, format_limit_briefly, format_usage }
+import ./sizes { format_limit, format_limit_briefly, format_usage, kib, mib }
 
 // `names` has the name of each input.
 pub fn render(findings: Findings, plan: Plan, names: [Text]) -> Text {
@@ -72,7 +72,7 @@ fn describe_effect(ruling: Ruling, standing: Standing, inputs: [Text]) -> Text {
 
 fn describe_ruling(ruling: Ruling) -> Text {
   match ruling {
-    :limit(limit, _) => "Limit to set: {limit >> 20} MiB (ulimit -v {limit >> 10})"
+    :limit(limit, _) => "Limit to set: {limit / mib} MiB (ulimit -v {limit / kib})"
     :no_figure => "No limit: an accepted solution has no figure."
     :above_ceiling => "No limit: an accepted solution failed at --at-most or above."
     :above_room(whole_mib) => "No limit: {whole_mib} MiB would be above --room."
@@ -100,7 +100,7 @@ pub fn describe_run(name: Str, limit: Int, outcome: Outcome) -> Text {
 fn render_figure(figure: Figure, plan: Plan, histories: [History], names: [Text]) -> Text {
   limit = figure.limit
   var lines: List<Text> = [
-    "Smallest limit:   {format_limit_briefly(limit)} (ulimit -v {limit >> 10})",
+    "Smallest limit:   {format_limit_briefly(limit)} (ulimit -v {limit / kib})",
   ]
   lines.push(
     if figure.failed_at == 0 {

@@ -2,7 +2,6 @@ import random
 import settings
 import ./roster { Role }
 
-const mib = 1 << 20
 const plan = Plan { room: 4096 * mib, step: 64 << 10, repeats: 5 }
 const memory = Memory { resident: 18 * mib, processes: 1, has_final_peak: true }
 const passing = Outcome { exit: :exited(0), is_answer_right: true, time: 250ms, memory }

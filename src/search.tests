@@ -1,7 +1,7 @@
 import random
 import ./runs { Exit, Memory }
+import ./sizes { mib }
 
-const mib = 1 << 20
 const usual = Plan { room: 4096 * mib, step: 64 << 10, repeats: 5 }
 
 fn outcome_of(passes: Bool) -> Outcome {

@@ -2,8 +2,12 @@
 import printf
 import settings
 
+pub const kib = 1024
+pub const mib = 1024 * kib
+pub const gib = 1024 * mib
+
 // The kernel counts address space in pages, and this is the smallest.
-const page_bytes = 4096
+const page_bytes = 4 * kib
 
 // A size on the command line, such as 64K or 1.5G.
 pub data Limit { bytes: Int } where bytes > 0
@@ -20,7 +24,7 @@ pub Limit is Shown, FromText {
 }
 
 // A size on the command line that's a whole number of MiB, such as 24M or 1.5G.
-pub data WholeMib { bytes: Int } where bytes >= 1 << 20, bytes % (1 << 20) == 0
+pub data WholeMib { bytes: Int } where bytes >= mib, bytes % mib == 0
 
 pub WholeMib is Shown, FromText {
   misfit = "must be a whole number of MiB, at least 1, such as 24M or 2G"
@@ -29,21 +33,21 @@ pub WholeMib is Shown, FromText {
 
   fn read(text: Str) -> WholeMib? {
     limit = try Limit.read(text)
-    if limit.bytes % (1 << 20) == 0 { WholeMib { bytes: limit.bytes } } else { none }
+    if limit.bytes % mib == 0 { WholeMib { bytes: limit.bytes } } else { none }
   }
 }
 
 // A limit is never rounded down, since a little less may fail. This gives it exactly.
 pub fn format_limit(bytes: Int) -> Text {
-  if bytes % (1 << 30) == 0 { return "{bytes >> 30} GiB" }
-  if bytes % (1 << 20) == 0 { return "{bytes >> 20} MiB" }
-  "{bytes >> 10} KiB"
+  if bytes % gib == 0 { return "{bytes / gib} GiB" }
+  if bytes % mib == 0 { return "{bytes / mib} MiB" }
+  "{bytes / kib} KiB"
 }
 
 // Rounds up to a tenth of a MiB, to be read at a glance.
 pub fn format_limit_briefly(bytes: Int) -> Text {
-  if bytes < 1 << 20 { return format_limit(bytes) }
-  tenths = (bytes.ceil_div(1024) * 10).ceil_div(1024)
+  if bytes < mib { return format_limit(bytes) }
+  tenths = (bytes.ceil_div(kib) * 10).ceil_div(mib / kib)
   "{tenths / 10}.{tenths % 10} MiB"
 }
 

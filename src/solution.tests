@@ -1,5 +1,6 @@
 import exec { FakeExec, FakeStreams, Orphan, Script, Scripts }
 import system { FakeDisk }
+import ./sizes { mib }
 
 with Exec, Scripts = FakeExec.new(), Net = FakeStreams.new()
 with Fs, Disk, FileInfo, FileControl = disk_with_input()
@@ -12,7 +13,7 @@ fn disk_with_input() -> FakeDisk {
 
 fn run_script(script: Script) -> Outcome {
   Exec.register("./solve", script)
-  Solution("./solve", [], 10s).run("a.in", Answer("42\n"), 1 << 20)
+  Solution("./solve", [], 10s).run("a.in", Answer("42\n"), mib)
 }
 
 test "a run reports its exit, its answer and its time" {
@@ -42,7 +43,7 @@ test "a hang is killed at the time limit, even after the right answer" {
 
 test "the solution gets the limit, as its hard limit too" {
   _ = run_script(Script {})
-  limit = exec.ResourceLimit { resource: :memory, soft: 1 << 20, hard: 1 << 20 }
+  limit = exec.ResourceLimit { resource: :memory, soft: mib, hard: mib }
   expect Exec.start_settings[0].limits.has(limit)
 }
 
@@ -53,7 +54,7 @@ test "strays are killed, and children from before the first run aren't" {
   Exec.orphans.push(Orphan { pid: 7002, is_running: true, ignores_signals: true })
   Exec.orphans.push(Orphan { pid: 7003 })
 
-  _ = solution.run("a.in", Answer(""), 1 << 20)
+  _ = solution.run("a.in", Answer(""), mib)
   expect Exec.adopted() == :ok([7001])
   expect Exec.unreaped() == :ok([])
 }
@@ -106,7 +107,7 @@ fn run_with_every_wait(script: Script) -> Outcome {
   solution = Solution("./solve", [], 1s)
   Exec.orphans.push(Orphan { pid: 7002, is_running: true })
   _helper = lend_output(8ms, "\n")
-  solution.run("a.in", Answer("42\n"), 1 << 20)
+  solution.run("a.in", Answer("42\n"), mib)
 }
 
 test "a pause of the tool, however long and wherever it comes, doesn't change how a run ends"
