@@ -3,18 +3,21 @@
 import ./roster { Role }
 import ./runs { History, Outcome, Run }
 import ./search { Findings, Plan, Step, Verdict, is_checked, is_fair, is_within_room }
-import ./sizes { mib }
+import ./sizes { WholeMib, mib }
 
 pub type Percent = Int where it >= 0, "must be 0 or more"
 
-// The highest limit that the teacher's judge will take, in bytes.
-pub type Ceiling = Int where it >= mib and it % mib == 0
+// How the teacher wants a limit made from the accepted figures.
+pub data Policy {
+  margin: Percent,
+  at_most: WholeMib?,  // the highest limit that her judge will take
+}
 
 pub type Ruling =
-  | limit(Int, is_cut: Bool)  // It's cut if the whole margin would take it above the ceiling.
-  | above_ceiling             // An accepted solution failed at the ceiling or above.
-  | no_figure                 // An accepted solution is broken or flaky.
-  | above_room(mib: i128)     // A large margin can take it beyond an Int.
+  | limit(bytes: Int, is_cut: Bool)  // It's cut if the whole margin would take it above --at-most.
+  | failed_at_most_or_above          // An accepted solution failed at --at-most or above.
+  | no_figure                        // An accepted solution is broken or flaky.
+  | above_room(bytes: i128)          // A large margin can take it beyond an Int.
 
 pub data Standing {
   role: Role,
@@ -32,16 +35,17 @@ pub fn Assessment.is_success(self) -> Bool {
 pub data Trial { solution: Int, input: Int, run: Run }
 
 // It's the lowest whole number of MiB that has the margin over every accepted figure.
-spec fn is_figure_plus_margin(whole_mib: Int, margin: Int, standings: [Standing]) -> Bool {
-  (every standing in standings {
-    standing.role is :reject
-      or (standing.findings.verdict is :measured(figure)
-        and whole_mib * mib * 100 >= figure.limit * (100 + margin))
-  })
+spec fn is_figure_plus_margin(limit: Int, margin: Int, standings: [Standing]) -> Bool {
+  limit % mib == 0
+    and (every standing in standings {
+      standing.role is :reject
+        or (standing.findings.verdict is :measured(figure)
+          and limit * 100 >= figure.limit * (100 + margin))
+    })
     and any standing in standings {
       standing.role is :accept
         and standing.findings.verdict is :measured(figure)
-        and (whole_mib - 1) * mib * 100 < figure.limit * (100 + margin)
+        and (limit - mib) * 100 < figure.limit * (100 + margin)
     }
 }
 
@@ -51,18 +55,18 @@ spec fn has_every_figure(standings: [Standing]) -> Bool {
   }
 }
 
-// It's the highest accepted figure plus the margin, and that's within any ceiling.
-spec fn fits_uncut(whole_mib: Int, margin: Int, ceiling: Int?, standings: [Standing]) -> Bool {
-  is_figure_plus_margin(whole_mib, margin, standings)
-    and if ceiling is some(most) { whole_mib * mib <= most }
+// It's the highest accepted figure plus the margin, and that's within any --at-most.
+spec fn fits_uncut(limit: Int, policy: Policy, standings: [Standing]) -> Bool {
+  is_figure_plus_margin(limit, policy.margin, standings)
+    and if policy.at_most is some(at_most) { limit <= at_most.bytes }
 }
 
-// It's the ceiling, and an accepted figure plus the margin is above that.
-spec fn is_cut_to_fit(limit: Int, margin: Int, ceiling: Int?, standings: [Standing]) -> Bool {
-  ceiling == limit and has_every_figure(standings) and any standing in standings {
+// It's --at-most, and an accepted figure plus the margin is above that.
+spec fn is_cut_to_fit(limit: Int, policy: Policy, standings: [Standing]) -> Bool {
+  policy.at_most?.bytes == limit and has_every_figure(standings) and any standing in standings {
     standing.role is :accept
       and standing.findings.verdict is :measured(figure)
-      and limit * 100 < figure.limit * (100 + margin)
+      and limit * 100 < figure.limit * (100 + policy.margin)
   }
 }
 
@@ -75,8 +79,7 @@ spec fn has_failed_from(limit: Int, histories: [History]) -> Bool {
 // A limit can't be refused without cause either.
 pub spec fn is_fair_ruling(
   ruling: Ruling,
-  margin: Int,
-  ceiling: Int?,
+  policy: Policy,
   room: Int,
   standings: [Standing],
 ) -> Bool {
@@ -84,17 +87,16 @@ pub spec fn is_fair_ruling(
     :limit(limit, is_cut) => 0 < limit <= room
       and limit % mib == 0
       and if is_cut {
-        is_cut_to_fit(limit, margin, ceiling, standings)
+        is_cut_to_fit(limit, policy, standings)
       } else {
-        fits_uncut(limit / mib, margin, ceiling, standings)
+        fits_uncut(limit, policy, standings)
       }
-    :above_room(whole_mib) => whole_mib * mib > room
-      and (fits_uncut(whole_mib, margin, ceiling, standings)
-        or is_cut_to_fit(whole_mib * mib, margin, ceiling, standings))
-    :above_ceiling => ceiling is some(most)
+    :above_room(limit) => limit > room
+      and (fits_uncut(limit, policy, standings) or is_cut_to_fit(limit, policy, standings))
+    :failed_at_most_or_above => policy.at_most is some(at_most)
       and has_every_figure(standings)
       and any standing in standings {
-        standing.role is :accept and has_failed_from(most, standing.findings.histories)
+        standing.role is :accept and has_failed_from(at_most.bytes, standing.findings.histories)
       }
     :no_figure => any standing in standings {
       standing.role is :accept and standing.findings.verdict is not :measured(_)
@@ -178,8 +180,7 @@ spec fn is_full_record(records: [List<History>]) -> Bool {
 // Calls `try_input` with a solution, an input and a limit, one run after another.
 pub fn assess<E>(
   plan: Plan,
-  margin: Percent,
-  ceiling: Ceiling?,
+  policy: Policy,
   roles: [Role],
   inputs: Size,
   try_input: fn(Int, Int, Int) -> Outcome fails E,
@@ -196,12 +197,12 @@ pub fn assess<E>(
   }
 
   claim if succeeds {
-    is_fair_ruling(result.ruling, margin, ceiling, plan.room, result.standings)
+    is_fair_ruling(result.ruling, policy, plan.room, result.standings)
   }
 
   // The judge will take the limit.
-  claim if succeeds and result.ruling is :limit(limit, _) and ceiling is some(most) {
-    limit <= most
+  claim if succeeds and result.ruling is :limit(limit, _) and policy.at_most is some(at_most) {
+    limit <= at_most.bytes
   }
 
   // However the limit was chosen, it was seen to let every accepted solution through.
@@ -272,7 +273,7 @@ pub fn assess<E>(
       standings.push(Standing { role, findings, stopped_by: none })
     }
 
-    ruling = choose_limit(standings, margin, ceiling, plan.room)
+    ruling = choose_limit(standings, policy, plan.room)
     :limit(limit, _) = ruling else return Assessment { ruling, standings }
     if tried == limit {
       return Assessment { ruling, standings: standings.map(standing => standing.judged_at(limit)) }
@@ -377,8 +378,8 @@ fn Standing.judged_at(self, limit: Int) -> Standing {
   Standing { ..self, stopped_by: first_without_pass(@findings.histories, limit) }
 }
 
-// The highest accepted figure plus the margin, rounded up to a whole MiB and cut to any ceiling.
-fn choose_limit(standings: [Standing], margin: Percent, ceiling: Ceiling?, room: Int) -> Ruling {
+// The highest accepted figure plus the margin, rounded up to a whole MiB and cut to --at-most.
+fn choose_limit(standings: [Standing], policy: Policy, room: Int) -> Ruling {
   proved require standings.any(standing => standing.role is :accept)
   proved require every standing in standings {
     if standing.findings.verdict is :measured(figure) {
@@ -388,7 +389,7 @@ fn choose_limit(standings: [Standing], margin: Percent, ceiling: Ceiling?, room:
     }
   }
 
-  claim is_fair_ruling(result, margin, ceiling, room, standings)
+  claim is_fair_ruling(result, policy, room, standings)
   claim if result is :limit(limit, _) {
     every standing in standings {
       standing.role is :reject
@@ -417,12 +418,13 @@ fn choose_limit(standings: [Standing], margin: Percent, ceiling: Ceiling?, room:
     highest_failure = max(highest_failure, figure.failed_at)
   }
 
-  // Only a failure rules the ceiling out. A figure can be up to a step more than a solution needs.
-  if ceiling is some(most) and highest_failure >= most { return :above_ceiling }
+  // Only a failure rules --at-most out. A figure can be up to a step more than a solution needs.
+  if policy.at_most is some(at_most) and highest_failure >= at_most.bytes {
+    return :failed_at_most_or_above
+  }
 
-  uncut_mib = (i128(highest) * (i128(margin) + 100) + 100 * mib - 1) / (100 * mib)
-
-  whole_mib = if ceiling is some(most) { min(uncut_mib, i128(most / mib)) } else { uncut_mib }
-  if whole_mib > room / mib { return :above_room(whole_mib) }
-  :limit(Int(whole_mib) * mib, is_cut: whole_mib < uncut_mib)
+  uncut = (i128(highest) * (i128(policy.margin) + 100) + 100 * mib - 1) / (100 * mib) * mib
+  limit = if policy.at_most is some(at_most) { min(uncut, i128(at_most.bytes)) } else { uncut }
+  if limit > room { return :above_room(limit) }
+  :limit(Int(limit), is_cut: limit < uncut)
 }

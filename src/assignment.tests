@@ -1,4 +1,5 @@
 import random
+import ./helpers { policy_of }
 
 const usual = Plan { room: 4096 * mib, step: 64 << 10, repeats: 5 }
 
@@ -8,14 +9,20 @@ fn outcome_of(passes: Bool) -> Outcome {
 
 // Assesses solutions that pass whenever `passes` says so, given the solution, input and limit.
 fn assess_fakes(roles: [Role], inputs: Size, passes: fn(Int, Int, Int) -> Bool) -> Assessment {
-  assess(usual, 25, none, roles, inputs, (solution, input, limit) => {
+  assess(usual, policy_of(), roles, inputs, (solution, input, limit) => {
     outcome_of(passes(solution, input, limit))
   })
 }
 
-fn ruling_for(need: Int, margin: Percent, room: Int, ceiling: Ceiling? = none) -> Ruling {
+fn ruling_for(need: Int, margin: Percent, room: Int, at_most: Int? = none) -> Ruling {
   plan = Plan { ..usual, room }
-  assess(plan, margin, ceiling, [:accept], 1, (_, _, limit) => outcome_of(limit >= need)).ruling
+  assess(
+    plan,
+    policy_of(margin, at_most),
+    [:accept],
+    1,
+    (_, _, limit) => outcome_of(limit >= need),
+  ).ruling
 }
 
 fn Assessment.figures(self) -> List<Int?> {
@@ -44,10 +51,10 @@ expect ruling_for(mib + 1, 88, usual.room) == :limit(2 * mib, is_cut: false)
 
 // The limit may be as high as the room, and no higher.
 expect ruling_for(20 * mib, 25, 25 * mib) == :limit(25 * mib, is_cut: false)
-expect ruling_for(20 * mib, 25, 25 * mib - 4096) == :above_room(25)
+expect ruling_for(20 * mib, 25, 25 * mib - 4096) == :above_room(25 * mib)
 
 expect ruling_for(200 * mib, Int.max_value(), usual.room)
-  == :above_room(2 * i128(Int.max_value()) + 200)
+  == :above_room((2 * i128(Int.max_value()) + 200) * mib)
 
 test "the others are still measured after a broken one, and only an accepted one costs the limit" {
   role = each(Role.all)
@@ -165,11 +172,11 @@ test "each failure at the limit raises the figure, and the new limit is tried on
 
 test "a limit that rises above the room is withdrawn, and stops nobody" {
   plan = Plan { ..usual, room: 32 * mib }
-  assessment = assess(plan, 25, none, [:reject, :accept], 1, (solution, _, limit) => {
+  assessment = assess(plan, policy_of(), [:reject, :accept], 1, (solution, _, limit) => {
     outcome_of(if solution == 0 { limit >= 30 * mib } else { passes_between_gaps(limit) })
   })
 
-  expect assessment.ruling == :above_room(33) and assessment.standings[0].stopped_by is none
+  expect assessment.ruling == :above_room(33 * mib) and assessment.standings[0].stopped_by is none
 }
 
 test "a rejected solution's figure rises too, and the limit stays" {
@@ -197,7 +204,7 @@ test "one crash at the limit, far above an accepted figure, leaves no limit" {
 
 test "a limit between two steps is still tried exactly" {
   plan = Plan { ..usual, step: 4 * mib }
-  assessment = assess(plan, 25, none, [:accept, :reject, :reject], 1, (solution, _, limit) => {
+  assessment = assess(plan, policy_of(), [:accept, :reject, :reject], 1, (solution, _, limit) => {
     outcome_of(limit >= [20 * mib, 25 * mib, 25 * mib + 1][solution])
   })
 
@@ -205,7 +212,7 @@ test "a limit between two steps is still tried exactly" {
   expect assessment.standings.map(standing => standing.stopped_by) == [none, none, 0]
 }
 
-// A limit is only cut if it's above the ceiling, and the whole margin may go.
+// A limit is only cut if it's above --at-most, and the whole margin may go.
 expect ruling_for(20 * mib, 25, usual.room, each(25, 26) * mib) == :limit(25 * mib, is_cut: false)
 expect ruling_for(20 * mib, 25, usual.room, 24 * mib) == :limit(24 * mib, is_cut: true)
 expect ruling_for(20 * mib, 25, usual.room, 20 * mib) == :limit(20 * mib, is_cut: true)
@@ -214,42 +221,53 @@ expect ruling_for(1, Int.max_value(), usual.room, mib) == :limit(mib, is_cut: tr
 
 // It's the limit after the cut that has to be within the room.
 expect ruling_for(20 * mib, 400, 64 * mib, 64 * mib) == :limit(64 * mib, is_cut: true)
-expect ruling_for(20 * mib, 400, 64 * mib, 80 * mib) == :above_room(80)
-expect ruling_for(20 * mib, 400, 64 * mib, 200 * mib) == :above_room(100)
+expect ruling_for(20 * mib, 400, 64 * mib, 80 * mib) == :above_room(80 * mib)
+expect ruling_for(20 * mib, 400, 64 * mib, 200 * mib) == :above_room(100 * mib)
 
 // It's never cut to less than an accepted solution needs.
-expect ruling_for(each(20 * mib + 1, 40 * mib), each(0, 25), usual.room, 20 * mib) == :above_ceiling
+expect ruling_for(each(20 * mib + 1, 40 * mib), each(0, 25), usual.room, 20 * mib)
+  == :failed_at_most_or_above
 
-test "a missing figure is the reason, even if another solution needs more than the ceiling" {
+test "a missing figure is the reason, even if another solution failed at --at-most or above" {
   broken = each(0, 1)
-  assessment = assess(usual, 25, 8 * mib, [:accept, :accept], 1, (solution, _, limit) => {
-    outcome_of(solution != broken and limit >= 20 * mib)
-  })
+  assessment = assess(
+    usual,
+    policy_of(at_most: 8 * mib),
+    [:accept, :accept],
+    1,
+    (solution, _, limit) => { outcome_of(solution != broken and limit >= 20 * mib) },
+  )
 
   expect assessment.ruling == :no_figure
 }
 
-test "a limit that rises is cut too, unless it was the ceiling that failed" {
-  (ceiling, ruling, stopped_by) = each<(Int, Ruling, Int?)>(
+test "a limit that rises is cut too, unless the failure was at --at-most" {
+  (at_most, ruling, stopped_by) = each<(Int, Ruling, Int?)>(
     (30 * mib, :limit(30 * mib, is_cut: true), 0),
-    (25 * mib, :above_ceiling, none),
+    (25 * mib, :failed_at_most_or_above, none),
   )
-  assessment = assess(usual, 25, ceiling, [:reject, :accept], 1, (solution, _, limit) => {
-    outcome_of(if solution == 0 { limit >= 32 * mib } else { passes_between_gaps(limit) })
-  })
+  assessment = assess(
+    usual,
+    policy_of(at_most: at_most),
+    [:reject, :accept],
+    1,
+    (solution, _, limit) => {
+      outcome_of(if solution == 0 { limit >= 32 * mib } else { passes_between_gaps(limit) })
+    },
+  )
 
   expect assessment.figures() == [32 * mib, 26 * mib] and assessment.ruling == ruling
   expect assessment.standings[0].stopped_by == stopped_by
 }
 
-test "a ceiling less than a step below an accepted figure is tried before it's ruled out" {
+test "an --at-most less than a step below an accepted figure is tried before it's ruled out" {
   plan = Plan { ..usual, step: 4 * mib }
   (needs, figure, ruling) = each(
     ([21 * mib, 22 * mib], 22 * mib, Ruling.limit(22 * mib, is_cut: true)),
-    ([21 * mib, 23 * mib], 24 * mib, Ruling.above_ceiling),
-    ([23 * mib, 21 * mib], 24 * mib, Ruling.above_ceiling),
+    ([21 * mib, 23 * mib], 24 * mib, Ruling.failed_at_most_or_above),
+    ([23 * mib, 21 * mib], 24 * mib, Ruling.failed_at_most_or_above),
   )
-  assessment = assess(plan, 25, 22 * mib, [:accept], 2, (_, input, limit) => {
+  assessment = assess(plan, policy_of(at_most: 22 * mib), [:accept], 2, (_, input, limit) => {
     outcome_of(limit >= needs[input])
   })
 
@@ -264,7 +282,7 @@ type Spread = Int where 0 <= it <= 3
 type Fakes = List<Fake> where 1 <= it.size <= 4
 data Tried { solution: Int, input: Int, limit: Int, passed: Bool }
 
-type CeilingMib = Int where 1 <= it <= 40
+type AtMostMib = Int where 1 <= it <= 40
 
 fn plan_for(seed: u64) -> Plan {
   Plan { room: 32 * mib, step: [mib / 2, mib, 3 * mib][seed % 3], repeats: 2 }
@@ -275,16 +293,11 @@ fn roles_of(fakes: Fakes) -> List<Role> {
 }
 
 // Returns the test's own log of the runs too.
-fn assess_and_log(
-  fakes: Fakes,
-  margin: Percent,
-  ceiling: Ceiling?,
-  seed: u64,
-) -> (Assessment, List<Tried>) {
+fn assess_and_log(fakes: Fakes, policy: Policy, seed: u64) -> (Assessment, List<Tried>) {
   plan = plan_for(seed)
   roles = roles_of(fakes)
   var rng = random.new(seed), log = List<Tried>()
-  assessment = assess(plan, margin, ceiling, roles, 2, (solution, input, limit) => {
+  assessment = assess(plan, policy, roles, 2, (solution, input, limit) => {
     expect log.size < 20_000  // It ends.
     if log.last() is some(last) and not last.passed and last.limit < plan.room {
       expect (solution, input, limit) == (last.solution, last.input, plan.room)
@@ -302,10 +315,10 @@ fn assess_and_log(
 }
 
 // The findings are compared with the log.
-fn check_against_log(fakes: Fakes, margin: Percent, ceiling: Ceiling?, seed: u64) {
+fn check_against_log(fakes: Fakes, policy: Policy, seed: u64) {
   plan = plan_for(seed)
   roles = roles_of(fakes)
-  (assessment, log) = assess_and_log(fakes, margin, ceiling, seed)
+  (assessment, log) = assess_and_log(fakes, policy, seed)
 
   var highest: Int? = 0
   for solution, figure in assessment.figures() {
@@ -320,10 +333,10 @@ fn check_against_log(fakes: Fakes, margin: Percent, ceiling: Ceiling?, seed: u64
   }
 
   var limit = 0
-  while limit * 100 < (highest else 0) * (100 + margin) { limit += mib }
+  while limit * 100 < (highest else 0) * (100 + policy.margin) { limit += mib }
   var is_cut = false
-  if ceiling is some(most) and limit > most {
-    limit = most
+  if policy.at_most is some(at_most) and limit > at_most.bytes {
+    limit = at_most.bytes
     is_cut = true
   }
 
@@ -332,9 +345,9 @@ fn check_against_log(fakes: Fakes, margin: Percent, ceiling: Ceiling?, seed: u64
   expected: Ruling = if highest is none {
     :no_figure
   } else if limit > plan.room {
-    :above_room(limit / mib)
+    :above_room(limit)
   } else if is_cut and is_too_low {
-    :above_ceiling
+    :failed_at_most_or_above
   } else {
     :limit(limit, is_cut)
   }
@@ -363,15 +376,20 @@ fn check_against_log(fakes: Fakes, margin: Percent, ceiling: Ceiling?, seed: u64
 }
 
 test "the limit and who it stops are true of the runs" (fakes: Fakes, margin: u8, seed: u64) {
-  check_against_log(fakes, margin % 60, none, seed)
+  check_against_log(fakes, policy_of(margin % 60), seed)
 }
 
-test "so are they under a ceiling" (fakes: Fakes, margin: u8, ceiling: CeilingMib, seed: u64) {
-  check_against_log(fakes, margin, ceiling * mib, seed)
+test "with --at-most, the limit and who it stops are true of the runs" (
+  fakes: Fakes,
+  margin: u8,
+  at_most: AtMostMib,
+  seed: u64,
+) {
+  check_against_log(fakes, policy_of(margin, at_most * mib), seed)
 }
 
-test "a ceiling that the limit fits changes no run" (fakes: Fakes, spare: Spread, seed: u64) {
-  (assessment, log) = assess_and_log(fakes, 25, none, seed)
+test "an --at-most that the limit fits changes no run" (fakes: Fakes, spare: Spread, seed: u64) {
+  (assessment, log) = assess_and_log(fakes, policy_of(), seed)
   limit = if assessment.ruling is :limit(chosen, _) { chosen } else { 40 * mib }
-  expect assess_and_log(fakes, 25, limit + spare * mib, seed) == (assessment, log)
+  expect assess_and_log(fakes, policy_of(at_most: limit + spare * mib), seed) == (assessment, log)
 }

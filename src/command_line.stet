@@ -1,6 +1,6 @@
 // What the teacher may type. The comments on Options and CommandLine are the text of --help.
 import cli
-import ./assignment { Percent }
+import ./assignment { Percent, Policy }
 import ./search { Plan }
 import ./sizes { Limit, WholeMib, gib, kib }
 
@@ -60,5 +60,7 @@ pub fn Options.plan(self) -> Plan {
   Plan { room: @room.bytes, step: @step.bytes, repeats: @repeats }
 }
 
-// The field has no default, since giving --margin without a list is a mistake.
-pub fn Options.margin_or_default(self) -> Percent { @margin else default_margin }
+// The margin's default isn't on its field, since it's a mistake to give --margin without a list.
+pub fn Options.policy(self) -> Policy {
+  Policy { margin: @margin else default_margin, at_most: @at_most }
+}

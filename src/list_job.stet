@@ -1,6 +1,6 @@
 // The job for --solutions: find one limit for a list of solutions, and report on it.
 import io
-import ./assignment { Assessment, Ceiling, Percent }
+import ./assignment { Assessment, Policy }
 import ./bench { Bench, is_case }
 import ./command_line { Options }
 import ./report
@@ -17,10 +17,10 @@ pub fn report_on_list(options: Options, list: Path) -> Bool {
   // report is of that assessment.
   claim assess_solutions.calls.size <= 1
   claim never uses Solution.run except [assess_solutions]
-  claim before assess_solutions(bench, margin, ceiling, candidates) {
+  claim before assess_solutions(bench, policy, candidates) {
     bench.follows(options)
-      and margin == (options.margin else 25)
-      and ceiling == options.at_most?.bytes
+      and policy.margin == (options.margin else 25)
+      and policy.at_most == options.at_most
       and any roster.parse returned entries { is_whole_list(candidates, entries) }
   }
 
@@ -30,16 +30,15 @@ pub fn report_on_list(options: Options, list: Path) -> Bool {
 
   // The limit to set is never above --at-most.
   claim before report.render_assessment(assessment, _, _, _) {
-    if assessment.ruling is :limit(limit, _) and options.at_most is some(most) {
-      limit <= most.bytes
+    if assessment.ruling is :limit(limit, _) and options.at_most is some(at_most) {
+      limit <= at_most.bytes
     }
   }
 
   entries = roster.parse(io.read(list))
   bench = Bench(options)
   candidates = prepare(entries, options.timeout)
-  assessment =
-    assess_solutions(bench, options.margin_or_default(), options.at_most?.bytes, candidates)
+  assessment = assess_solutions(bench, options.policy(), candidates)
   names = candidates.map(candidate => copy candidate.name)
   io.write_stdout(report.render_assessment(assessment, bench.plan, names, bench.input_names()))
   assessment.is_success()
@@ -71,12 +70,7 @@ spec fn was_made(trial: assignment.Trial, bench: Bench, candidates: [Candidate])
   }
 }
 
-fn assess_solutions(
-  bench: Bench,
-  margin: Percent,
-  ceiling: Ceiling?,
-  candidates: [Candidate],
-) -> Assessment {
+fn assess_solutions(bench: Bench, policy: Policy, candidates: [Candidate]) -> Assessment {
   // The assessment's trials are the solutions' runs, one for one and in order.
   claim if succeeds {
     assignment.attempt.calls.map(call => call.result?.run.outcome)
@@ -95,23 +89,16 @@ fn assess_solutions(
 
   // The ruling is on the terms that were given.
   claim if succeeds {
-    assignment.is_fair_ruling(result.ruling, margin, ceiling, bench.plan.room, result.standings)
+    assignment.is_fair_ruling(result.ruling, policy, bench.plan.room, result.standings)
   }
 
-  claim if succeeds and result.ruling is :limit(limit, _) and ceiling is some(most) {
-    limit <= most
+  claim if succeeds and result.ruling is :limit(limit, _) and policy.at_most is some(at_most) {
+    limit <= at_most.bytes
   }
 
   roles = candidates.map(candidate => candidate.role)
-  assignment.assess(
-    bench.plan,
-    margin,
-    ceiling,
-    roles,
-    bench.cases.size,
-    (solution, input, limit) => {
-      candidate = candidates[solution]
-      bench.run(candidate.solution, input, limit, candidate.name)
-    },
-  )
+  assignment.assess(bench.plan, policy, roles, bench.cases.size, (solution, input, limit) => {
+    candidate = candidates[solution]
+    bench.run(candidate.solution, input, limit, candidate.name)
+  })
 }

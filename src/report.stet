@@ -74,8 +74,8 @@ fn describe_ruling(ruling: Ruling) -> Text {
   match ruling {
     :limit(limit, _) => "Limit to set: {limit / mib} MiB (ulimit -v {limit / kib})"
     :no_figure => "No limit: an accepted solution has no figure."
-    :above_ceiling => "No limit: an accepted solution failed at --at-most or above."
-    :above_room(whole_mib) => "No limit: {whole_mib} MiB would be above --room."
+    :failed_at_most_or_above => "No limit: an accepted solution failed at --at-most or above."
+    :above_room(limit) => "No limit: {limit / mib} MiB would be above --room."
   }
 }
 

@@ -1,5 +1,6 @@
 import random
 import settings
+import ./helpers { policy_of }
 import ./roster { Role }
 
 const plan = Plan { room: 4096 * mib, step: 64 << 10, repeats: 5 }
@@ -322,11 +323,12 @@ fn report_on_list(
   list: [Listed],
   margin: assignment.Percent = 25,
   room: Int = plan.room,
-  ceiling: assignment.Ceiling? = none,
+  at_most: Int? = none,
 ) -> Text {
   terms = Plan { ..plan, room }
   roles = list.map(listed => listed.role)
-  assessment = assignment.assess(terms, margin, ceiling, roles, 2, (solution, input, limit) => {
+  policy = policy_of(margin, at_most)
+  assessment = assignment.assess(terms, policy, roles, 2, (solution, input, limit) => {
     if limit >= list[solution].need * 512 * (input + 1) { passing } else { aborting }
   })
 
@@ -376,7 +378,7 @@ test "with no limit, a rejected solution's line ends after its figure" {
 
 test "a cut is noted just before the limit, and it's the cut limit that stops a solution" {
   list = [reject("lean", 22528), accept("ann", 20480), reject("big", 47104)]
-  expect report_on_list(list, ceiling: 21 * mib) == """
+  expect report_on_list(list, at_most: 21 * mib) == """
     lean: rejected, needs 22.0 MiB, stopped by b.in
     ann: accepted, needs 20.0 MiB
     big: rejected, needs 46.0 MiB, stopped by a.in
@@ -385,16 +387,16 @@ test "a cut is noted just before the limit, and it's the cut limit that stops a 
 
     """
 
-  expect report_on_list(list, ceiling: 25 * mib) == report_on_list(list)
+  expect report_on_list(list, at_most: 25 * mib) == report_on_list(list)
 }
 
 test "no cut is noted if there's no limit" {
-  (ceiling, reason) = each(
+  (at_most, reason) = each(
     (80 * mib, "80 MiB would be above --room"),
     (19 * mib, "an accepted solution failed at --at-most or above"),
   )
   list = [accept("ann", 20480), reject("hog", 40960)]
-  expect report_on_list(list, 400, 64 * mib, ceiling) == """
+  expect report_on_list(list, 400, 64 * mib, at_most) == """
     ann: accepted, needs 20.0 MiB
     hog: rejected, needs 40.0 MiB
     No limit: {reason}.
@@ -403,10 +405,11 @@ test "no cut is noted if there's no limit" {
 }
 
 // The solution passes from `need` MiB on, except in its gap.
-test "a list's last line only says what its runs showed" (need: Mib, gap: Appetite, most: Mib) {
+test "a list's last line only says what its runs showed" (need: Mib, gap: Appetite, at_most: Mib) {
   small = Plan { room: 20 * mib, step: mib, repeats: 2 }
   var log = List<Tried>()
-  assessment = assignment.assess(small, 25, most * mib, [:accept], 1, (_, input, limit) => {
+  policy = policy_of(at_most: at_most * mib)
+  assessment = assignment.assess(small, policy, [:accept], 1, (_, input, limit) => {
     passed = limit >= need * mib and not gap.need <= limit / mib < gap.need + gap.spread
     log.push(Tried { input, limit, passed })
     if passed { passing } else { aborting }
@@ -416,11 +419,11 @@ test "a list's last line only says what its runs showed" (need: Mib, gap: Appeti
   highest_failure = log.filter(run => not run.passed).map(run => run.limit).max() else 0
   if highest_failure == small.room {
     expect report.lines().last() == "No limit: an accepted solution has no figure."
-  } else if highest_failure >= most * mib {
+  } else if highest_failure >= at_most * mib {
     expect report.lines().last() == "No limit: an accepted solution failed at --at-most or above."
   } else {
     expect log.any(run => {
-      highest_failure < run.limit <= most * mib and report.ends_with("-v {run.limit >> 10})\n")
+      highest_failure < run.limit <= at_most * mib and report.ends_with("-v {run.limit >> 10})\n")
     })
   }
 }
