@@ -34,7 +34,7 @@ pub fn Assessment.is_success(self) -> Bool {
     and @standings.all(standing => standing.role is :accept or standing.stopped_by is not none)
 }
 
-pub data Trial { solution: Int, input: Int, run: Run }
+pub data SolutionTrial { solution: Int, input: Int, run: Run }
 
 // Calls `try_input` with a solution, an input and a limit, one run after another.
 pub fn assess<E>(
@@ -93,31 +93,31 @@ pub fn assess<E>(
     }
   }
 
-  claim every attempt returned trial {
+  claim every attempt_solution returned trial {
     0 <= trial.solution < roles.size and 0 <= trial.input < inputs
   }
 
-  claim before attempt(solution, input, limit, _) {
+  claim before attempt_solution(solution, input, limit, _) {
     0 <= solution < roles.size and 0 <= input < inputs and 0 < limit <= plan.room
   }
 
   // Each solution's first run comes early, so that one that can't be started wastes little time.
   var records = List.filled(roles.size, List.filled(inputs, History {}))
   for solution in 0..roles.size {
-    invariant is_full_record(records)
+    invariant has_every_run_made(records)
 
-    records[solution][0].runs.push(attempt(solution, 0, plan.room, try_input).run)
+    records[solution][0].runs.push(attempt_solution(solution, 0, plan.room, try_input).run)
   }
 
   // The first round only measures. Each later one tries the limit that came of the one before, and
   // a failure there can raise an accepted figure, and so the limit.
   var tried: Int? = none
   loop {
-    invariant is_full_record(records)
+    invariant has_every_run_made(records)
 
     var standings = List<Standing>()
     for solution, role in roles {
-      invariant is_full_record(records)
+      invariant has_every_run_made(records)
       invariant standings.size == solution and every done, standing in standings {
         standing.role == roles[done]
           and standing.stopped_by is none
@@ -161,11 +161,11 @@ fn finish_round<E>(
     }
   }
 
-  claim every attempt returned trial {
+  claim every attempt_solution returned trial {
     trial.solution == solution and 0 <= trial.input < histories.size
   }
 
-  claim before attempt(which, input, limit, _) {
+  claim before attempt_solution(which, input, limit, _) {
     which == solution and 0 <= input < old histories.size and 0 < limit <= plan.room
   }
 
@@ -174,9 +174,9 @@ fn finish_round<E>(
       history.runs == (old histories)[input].runs + runs_made(solution, input)
     }
 
-    match next_step(plan, role, tried, histories) {
+    match next_step_in_round(plan, role, tried, histories) {
       :run(input, limit) => {
-        trial = attempt(solution, input, limit, try_input)
+        trial = attempt_solution(solution, input, limit, try_input)
         histories[input].runs.push(trial.run)
       }
       :done(verdict) => return verdict
@@ -185,21 +185,21 @@ fn finish_round<E>(
 }
 
 // Claims can't name the calls of a closure, so every run goes through here.
-fn attempt<E>(
+fn attempt_solution<E>(
   solution: Int,
   input: Int,
   limit: Int,
   try_input: fn(Int, Int, Int) -> Outcome fails E,
-) -> Trial {
+) -> SolutionTrial {
   claim if succeeds {
     (result.solution, result.input, result.run.limit) == (solution, input, limit)
   }
 
-  Trial { solution, input, run: Run { limit, outcome: try_input(solution, input, limit) } }
+  SolutionTrial { solution, input, run: Run { limit, outcome: try_input(solution, input, limit) } }
 }
 
 // The search goes first, so a run at the limit is followed up like any other of its runs.
-fn next_step(plan: Plan, role: Role, tried: Int?, histories: [History]) -> Step {
+fn next_step_in_round(plan: Plan, role: Role, tried: Int?, histories: [History]) -> Step {
   proved require histories.size > 0 and is_within_room(histories, plan.room)
   proved require if tried is some(limit) { 0 < limit <= plan.room }
   claim if result is :run(input, limit) { 0 <= input < histories.size and 0 < limit <= plan.room }
@@ -210,14 +210,14 @@ fn next_step(plan: Plan, role: Role, tried: Int?, histories: [History]) -> Step 
   limit = tried else return step
   needs_a_run = match role {
     :accept if figure.failed_at >= limit => none  // The limit has to rise, or be withdrawn.
-    :accept => input_to_confirm(plan, histories, limit)
+    :accept => first_short_of_repeats(plan, histories, limit)
     :reject => input_to_starve(plan, histories, limit)
   }
 
   if needs_a_run is some(input) { :run(input, limit) } else { step }
 }
 
-fn input_to_confirm(plan: Plan, histories: [History], limit: Int) -> Int? {
+fn first_short_of_repeats(plan: Plan, histories: [History], limit: Int) -> Int? {
   histories.find_where(history => history.passes_at(limit) < plan.repeats)
 }
 

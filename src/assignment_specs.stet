@@ -129,7 +129,7 @@ spec fn is_settled(
 
 // The runs that were made of one solution on one input, in order.
 spec fn runs_made(solution: Int, input: Int) -> [Run] {
-  attempt.calls.flat_map(call => {
+  attempt_solution.calls.flat_map(call => {
     if call.result is some(trial) and trial.solution == solution and trial.input == input {
       [trial.run]
     } else {
@@ -138,7 +138,7 @@ spec fn runs_made(solution: Int, input: Int) -> [Run] {
   })
 }
 
-spec fn is_full_record(records: [List<History>]) -> Bool {
+spec fn has_every_run_made(records: [List<History>]) -> Bool {
   every solution, histories in records {
     every input, history in histories { history.runs == runs_made(solution, input) }
   }

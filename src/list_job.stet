@@ -62,7 +62,7 @@ fn prepare(entries: [Entry], time_limit: Duration) -> List<Candidate> {
   candidates
 }
 
-spec fn was_made(trial: assignment.Trial, bench: Bench, candidates: [Candidate]) -> Bool {
+spec fn was_made(trial: assignment.SolutionTrial, bench: Bench, candidates: [Candidate]) -> Bool {
   any Solution.run(solution, path, answer, limit) returned outcome {
     solution == candidates[trial.solution].solution
       and is_case(bench.cases[trial.input], path, answer)
@@ -73,13 +73,13 @@ spec fn was_made(trial: assignment.Trial, bench: Bench, candidates: [Candidate])
 fn assess_solutions(bench: Bench, policy: Policy, candidates: [Candidate]) -> Assessment {
   // The assessment's trials are the solutions' runs, one for one and in order.
   claim if succeeds {
-    assignment.attempt.calls.map(call => call.result?.run.outcome)
+    assignment.attempt_solution.calls.map(call => call.result?.run.outcome)
       == Solution.run.calls.map(call => call.result)
   }
 
   // Each trial is a run of its own solution, on its own input and under its own limit.
   claim if succeeds {
-    not any assignment.attempt returned trial { not was_made(trial, bench, candidates) }
+    not any assignment.attempt_solution returned trial { not was_made(trial, bench, candidates) }
   }
 
   claim if succeeds {
