@@ -4,7 +4,7 @@ part assignment_specs
 
 import ./roster { Role }
 import ./runs { History, Outcome, Run }
-import ./search { Findings, Plan, Step, Verdict, is_checked, is_fair, is_within_room }
+import ./search { Figure, Findings, Plan, Step, Verdict, is_checked, is_fair, is_within_room }
 import ./sizes { WholeMib, mib }
 
 pub type Percent = Int where it >= 0, "must be 0 or more"
@@ -256,34 +256,46 @@ fn choose_limit(standings: [Standing], policy: Policy, room: Int) -> Ruling {
     }
   }
 
-  var highest = 0, highest_failure = 0
-  for at, standing in standings {
-    invariant 0 <= highest_failure <= highest and every earlier in standings[..at] {
-      earlier.role is :reject
-        or (earlier.findings.verdict is :measured(known)
-          and known.limit <= highest
-          and known.failed_at <= highest_failure)
-    }
+  figures = accepted_figures(standings) else return :no_figure
+  highest = figures.map(figure => figure.limit).max() else panic("a solution is accepted")
+  uncut = add_margin(highest, policy.margin)
+  if policy.at_most is some(at_most) and uncut > at_most.bytes {
+    // Only a failure rules out the cut. A figure can be up to a step more than a solution needs.
+    if figures.any(figure => figure.failed_at >= at_most.bytes) { return :failed_at_most_or_above }
+    return limit_within_room(at_most.bytes, room, is_cut: true)
+  }
 
-    invariant highest == 0 or any earlier in standings[..at] {
-      earlier.role is :accept
-        and earlier.findings.verdict is :measured(known)
-        and known.limit == highest
-    }
+  limit_within_room(uncut, room, is_cut: false)
+}
+
+// Returns none if any accepted solution has no figure.
+fn accepted_figures(standings: [Standing]) -> List<Figure>? {
+  claim (result is not none) == has_every_figure(standings)
+  claim if result is some(found) { are_accepted_figures(found, standings) }
+
+  var figures = List<Figure>()
+  for at, standing in standings {
+    invariant are_accepted_figures(figures, standings[..at])
 
     if standing.role is :reject { continue }
-    :measured(figure) = standing.findings.verdict else return :no_figure
-    highest = max(highest, figure.limit)
-    highest_failure = max(highest_failure, figure.failed_at)
+    :measured(figure) = standing.findings.verdict else return none
+    figures.push(figure)
   }
 
-  // Only a failure rules --at-most out. A figure can be up to a step more than a solution needs.
-  if policy.at_most is some(at_most) and highest_failure >= at_most.bytes {
-    return :failed_at_most_or_above
-  }
+  figures
+}
 
-  uncut = (i128(highest) * (i128(policy.margin) + 100) + 100 * mib - 1) / (100 * mib) * mib
-  limit = if policy.at_most is some(at_most) { min(uncut, i128(at_most.bytes)) } else { uncut }
-  if limit > room { return :above_room(limit) }
-  :limit(Int(limit), is_cut: limit < uncut)
+// Adds the margin, and rounds up to a whole MiB. It counts in hundredths of a byte until then, so
+// that the margin is exact.
+fn add_margin(bytes: Int, margin: Percent) -> i128 {
+  hundredths = i128(bytes) * (100 + i128(margin))
+  whole_mib = divide_rounding_up(hundredths, 100 * mib)
+  whole_mib * mib
+}
+
+// An i128 has no `ceil_div`.
+fn divide_rounding_up(amount: i128, unit: i128) -> i128 { (amount + unit - 1) / unit }
+
+fn limit_within_room(limit: i128, room: Int, is_cut: Bool) -> Ruling {
+  if limit > room { :above_room(limit) } else { :limit(Int(limit), is_cut) }
 }

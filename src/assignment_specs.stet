@@ -22,6 +22,19 @@ spec fn has_every_figure(standings: [Standing]) -> Bool {
   }
 }
 
+// It has the figure of each accepted solution, and no other.
+spec fn are_accepted_figures(figures: [Figure], standings: [Standing]) -> Bool {
+  (every standing in standings {
+    standing.role is :reject
+      or (standing.findings.verdict is :measured(figure) and figures.has(figure))
+  })
+    and every figure in figures {
+      any standing in standings {
+        standing.role is :accept and standing.findings.verdict == :measured(figure)
+      }
+    }
+}
+
 // It's the highest accepted figure plus the margin, and that's within any --at-most.
 spec fn fits_uncut(limit: Int, policy: Policy, standings: [Standing]) -> Bool {
   is_figure_plus_margin(limit, policy.margin, standings)
