@@ -15,22 +15,8 @@ pub fn load(folder: Path) -> List<Case> {
     check_nothing_skipped(folder, name)
     stem = name.strip_suffix(".in") else continue
     input = file_in(folder, name)
-
-    // Every run opens it afresh, so a pipe won't do.
-    if io.stat(input)?.kind != :file { fail error.other("{name} isn't a regular file") }
-    _ = io.open(input)
-
-    answer_name = "{stem}.out"
-    answer = open_regular(file_in(folder, answer_name)) catch io.Error { reason: :missing, .. } {
-      fail error.other("{name} has no answer: expected {stem}.out beside it")
-    }
-
-    expected = answer.read_all()
-    if expected.starts_with(byte_order_mark) {
-      fail error.other("{answer_name} begins with a byte order mark: save it without one")
-    }
-
-    cases.push(Case { name, input, answer: Answer(expected) })
+    check_input(input, name)
+    cases.push(Case { name, input, answer: read_answer(folder, stem) })
   }
 
   if cases.is_empty() {
@@ -38,6 +24,31 @@ pub fn load(folder: Path) -> List<Case> {
   }
 
   cases
+}
+
+// An input isn't read until a run needs it. This finds an unusable one before any run is made.
+fn check_input(input: Path, name: Str) {
+  // Every run opens it afresh, so a pipe won't do. Unlike `open_regular`, this looks before it
+  // opens, so a socket or a link to nothing, which can't be opened, gets this message too.
+  if io.stat(input)?.kind != :file { fail error.other("{name} isn't a regular file") }
+
+  // Opening it is the only sure way to learn whether it may be read.
+  _ = io.open(input)
+}
+
+// The answer is read now and never again, so it's the open file that has to be a regular one.
+fn read_answer(folder: Path, stem: Str) -> Answer {
+  (input_name, name) = ("{stem}.in", "{stem}.out")
+  file = open_regular(file_in(folder, name)) catch io.Error { reason: :missing, .. } {
+    fail error.other("{input_name} has no answer: expected {stem}.out beside it")
+  }
+
+  expected = file.read_all()
+  if expected.starts_with(byte_order_mark) {
+    fail error.other("{name} begins with a byte order mark: save it without one")
+  }
+
+  Answer(expected)
 }
 
 // An input that's passed over could make the limit too low. So this fails if `name` is one in the
