@@ -9,6 +9,9 @@ import io
 import sockets { Signals }
 import unix { Process, ProcessControl, SignalKind }
 
+// What came of letting the copy run.
+type Turn = ended(exec.StopResult) | stopped(exec.Child)
+
 pub fn has_terminal() -> Bool {
   stat = io.read("/proc/self/stat") catch io.Error { reason: :missing, .. } { return false }
   terminal_in(stat) is some(device) and device != 0
@@ -28,36 +31,50 @@ pub fn rerun_without_terminal() -> u8 {
   // All that it does with ProcessControl is to suspend this program.
   claim before ProcessControl.signal(pid, kind) { kind == :tstp and Process.pid returned pid }
 
-  var stopped: exec.Child? = none
+  var turn = run_until_ctrl_z(none)
   loop {
-    match run_until_ctrl_z(edit stopped) {
-      none => _ = ProcessControl.signal(Process.pid(), :tstp)  // It returns once the job resumes.
-      some(:exited(code)) => return u8(code)
-      some(:killed(number)) => {
-        if SignalKind.of_number(number) is some(signal) { Signals.exit_with_signal(signal) }
-        return u8(128 + number)
+    match take turn {
+      :ended(ending) => return end_likewise(ending)
+      :stopped(child) => {
+        _ = ProcessControl.signal(Process.pid(), :tstp)  // It returns once the job resumes.
+        turn = run_until_ctrl_z(child)
       }
-      some(:timed_out | :gone) => panic("the copy has ended, and nothing else waits for it")
     }
   }
 }
 
-// Starts or resumes the copy, and returns how it ended. Ctrl-Z can't reach it, so if that comes
-// first, this stops it, leaves it in `stopped` and returns none.
-fn run_until_ctrl_z(edit stopped: exec.Child?) -> exec.StopResult? {
+// Resumes the copy, or starts it if there's none yet, and waits for it to end. Ctrl-Z can't reach
+// the copy, so if that comes first, this stops it.
+//
+// It can't then suspend this program itself. Inside `receive_signals`, a SIGTSTP would only be
+// queued, as the teacher's was. So it returns first, and hands back the child, which would be
+// killed if it were dropped.
+fn run_until_ctrl_z(take stopped: exec.Child?) -> Turn {
   sockets.receive_signals([:tstp, :chld], signals => {
+    // If it started any sooner, a Ctrl-Z could suspend this program and leave the copy running.
     child = stopped.take() else start_copy()
     _ = Exec.signal(child, :cont, false)
     while not Exec.has_ended(child) {
       if signals.next() == :tstp {
         _ = Exec.signal(child, :stop, false)
-        stopped = child
-        return none
+        return Turn.stopped(child)
       }
     }
 
-    exec.wait_for_end(child)
+    Turn.ended(exec.wait_for_end(child))
   })
+}
+
+// Returns the copy's exit code, or ends this program by the signal that killed the copy.
+fn end_likewise(ending: exec.StopResult) -> u8 {
+  match ending {
+    :exited(code) => u8(code)
+    :killed(number) => {
+      if SignalKind.of_number(number) is some(signal) { Signals.exit_with_signal(signal) }
+      u8(128 + number)
+    }
+    :timed_out | :gone => panic("the copy has ended, and nothing else waits for it")
+  }
 }
 
 fn start_copy() -> exec.Child {
