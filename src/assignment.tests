@@ -1,11 +1,5 @@
 import random
-import ./helpers { policy_of }
-
-const usual = Plan { room: 4096 * mib, step: 64 << 10, repeats: 5 }
-
-fn outcome_of(passes: Bool) -> Outcome {
-  Outcome { exit: if passes { :exited(0) } else { :killed(6) }, is_answer_right: passes }
-}
+import ./helpers { Appetite, Gap, Spread, Tried, outcome_of, policy_of, usual }
 
 // Assesses solutions that pass whenever `passes` says so, given the solution, input and limit.
 fn assess_fakes(roles: [Role], inputs: Size, passes: fn(Int, Int, Int) -> Bool) -> Assessment {
@@ -274,18 +268,19 @@ test "an --at-most less than a step below an accepted figure is tried before it'
   expect assessment.figures() == [figure] and assessment.ruling == ruling
 }
 
-// An input passes from `need` MiB on, except in its gap. In the first `spread` MiB it needs luck.
-data Appetite { need: Mib, spread: Spread, gap: Mib, gap_size: Spread }
-data Fake { role: Role, appetites: [Appetite; 2] }
-type Mib = Int where 1 <= it <= 12
-type Spread = Int where 0 <= it <= 3
+// Its gap is counted from its need, so that it always takes away limits that would have passed.
+data FakeInput { appetite: Appetite, gap: Gap }
+data Fake { role: Role, inputs: [FakeInput; 2] }
 type Fakes = List<Fake> where 1 <= it.size <= 4
-data Tried { solution: Int, input: Int, limit: Int, passed: Bool }
 
-type AtMostMib = Int where 1 <= it <= 40
+// Most generated lists get a limit in this room, and a few outgrow it.
+const room_mib = 52
+const room_and_margin_mib = room_mib * 125 / 100
+
+type AtMostMib = Int where 1 <= it <= room_and_margin_mib
 
 fn plan_for(seed: u64) -> Plan {
-  Plan { room: 32 * mib, step: [mib / 2, mib, 3 * mib][seed % 3], repeats: 2 }
+  Plan { room: room_mib * mib, step: [mib / 2, mib, 3 * mib][seed % 3], repeats: 2 }
 }
 
 fn roles_of(fakes: Fakes) -> List<Role> {
@@ -303,10 +298,8 @@ fn assess_and_log(fakes: Fakes, policy: Policy, seed: u64) -> (Assessment, List<
       expect (solution, input, limit) == (last.solution, last.input, plan.room)
     }
 
-    appetite = fakes[solution].appetites[input]
-    spare = limit / mib - appetite.need
-    passed = (spare >= appetite.spread or (spare >= 0 and rng.chance(0.7)))
-      and not appetite.gap <= spare < appetite.gap + appetite.gap_size
+    FakeInput { appetite, gap } = fakes[solution].inputs[input]
+    passed = appetite.passes(limit, edit rng) and not gap.has(limit - appetite.need * mib)
     log.push(Tried { solution, input, limit, passed })
     outcome_of(passed)
   })
@@ -390,6 +383,6 @@ test "with --at-most, the limit and who it stops are true of the runs" (
 
 test "an --at-most that the limit fits changes no run" (fakes: Fakes, spare: Spread, seed: u64) {
   (assessment, log) = assess_and_log(fakes, policy_of(), seed)
-  limit = if assessment.ruling is :limit(chosen, _) { chosen } else { 40 * mib }
+  limit = if assessment.ruling is :limit(chosen, _) { chosen } else { room_and_margin_mib * mib }
   expect assess_and_log(fakes, policy_of(at_most: limit + spare * mib), seed) == (assessment, log)
 }

@@ -1,9 +1,8 @@
 import random
 import settings
-import ./helpers { policy_of }
+import ./helpers { Appetite, Gap, Mib, Tried, policy_of, usual }
 import ./roster { Role }
 
-const plan = Plan { room: 4096 * mib, step: 64 << 10, repeats: 5 }
 const memory = Memory { resident: 18 * mib, processes: 1, has_final_peak: true }
 const passing = Outcome { exit: :exited(0), is_answer_right: true, time: 250ms, memory }
 const brief = Outcome { ..passing, memory: Memory { resident: 300 << 10, processes: 1 } }
@@ -17,11 +16,11 @@ const bug_or_memory = "It never failed with plenty of room. "
 
 // Reports on a solution that always passes small.in, and does as `big` says with big.in.
 fn report_on(big: fn(Int) -> Outcome) -> Text {
-  findings = search.measure(plan, 2, (input, limit) => {
+  findings = search.measure(usual, 2, (input, limit) => {
     if input == 1 { big(limit) } else if limit >= mib { brief } else { aborting }
   })
 
-  render(findings, plan, ["small.in", "big.in"])
+  render(findings, usual, ["small.in", "big.in"])
 }
 
 test "a sharp boundary" {
@@ -132,7 +131,7 @@ test "a solution's errors can't control the terminal" {
 
 // Reports on a solution that needs 9 MiB, and crashes on its first run at one limit.
 fn report_on_one_crash(step: Int, unlucky: Int) -> Text {
-  coarse = Plan { ..plan, step }
+  coarse = Plan { ..usual, step }
   var seen = 0
   findings = search.measure(coarse, 1, (_, limit) => {
     if limit == unlucky { seen += 1 }
@@ -171,7 +170,7 @@ test "a solution that only fails when it's short of memory is never told of anot
   var refusals = 0
   for seed in 0..100 {
     var rng = random.new(u64(seed))
-    terms = Plan { ..plan, step: (64 << 10) << rng.below(10), repeats: 2 + rng.below(4) }
+    terms = Plan { ..usual, step: (64 << 10) << rng.below(10), repeats: 2 + rng.below(4) }
     (least, spread) = (1 + rng.below(40), 1 + rng.below(1000))
     findings = search.measure(terms, 1, (_, limit) => {
       if limit >= (least + rng.below(spread)) * mib { passing } else { aborting }
@@ -187,12 +186,7 @@ test "a solution that only fails when it's short of memory is never told of anot
   expect refusals >= 10
 }
 
-// An input passes from `need` MiB on, but in the next `spread` MiB only if its luck holds.
-data Appetite { need: Mib, spread: Spread }
-type Mib = Int where 1 <= it <= 17
-type Spread = Int where 0 <= it <= 8
 type Appetites = List<Appetite> where 1 <= it.size <= 3
-data Tried { input: Int, limit: Int, passed: Bool }
 
 // What the report says is compared with the test's own log, and not with the findings.
 test "the report is true of the runs that were made" (appetites: Appetites, seed: u64, step: Mib) {
@@ -201,8 +195,7 @@ test "the report is true of the runs that were made" (appetites: Appetites, seed
   var rng = random.new(seed), log = List<Tried>()
   findings = search.measure(small, appetites.size, (input, limit) => {
     expect log.size < 5000  // The search ends.
-    spare = limit / mib - appetites[input].need
-    passed = spare >= appetites[input].spread or (spare >= 0 and rng.chance(0.7))
+    passed = appetites[input].passes(limit, edit rng)
     log.push(Tried { input, limit, passed })
     if passed { passing } else { aborting }
   })
@@ -302,13 +295,13 @@ test "advice on time or stack is given just when such a failure is quoted, with 
 test "the teacher is told when luck may have chosen the hungriest input" {
   // Both inputs need 20 MiB or a little more, and big.in is lucky wherever it's tried.
   var seen = Map<Int, Int>()
-  findings = search.measure(plan, 2, (input, limit) => {
+  findings = search.measure(usual, 2, (input, limit) => {
     if input == 0 { seen.increment(limit) }
     is_unlucky = input == 0 and limit < 21 * mib and seen.get(limit) == 2
     if limit >= 20 * mib and not is_unlucky { passing } else { aborting }
   })
 
-  lines = render(findings, plan, ["small.in", "big.in"]).lines().map(line => copy line)
+  lines = render(findings, usual, ["small.in", "big.in"]).lines().map(line => copy line)
   expect lines[1] == "Hungriest input:  small.in"
   expect lines[2] == luck_warning
 }
@@ -322,10 +315,10 @@ fn reject(name: Str, need: Int) -> Listed { Listed { role: :reject, name, need }
 fn report_on_list(
   list: [Listed],
   margin: assignment.Percent = 25,
-  room: Int = plan.room,
+  room: Int = usual.room,
   at_most: Int? = none,
 ) -> Text {
-  terms = Plan { ..plan, room }
+  terms = Plan { ..usual, room }
   roles = list.map(listed => listed.role)
   policy = policy_of(margin, at_most)
   assessment = assignment.assess(terms, policy, roles, 2, (solution, input, limit) => {
@@ -405,12 +398,12 @@ test "no cut is noted if there's no limit" {
 }
 
 // The solution passes from `need` MiB on, except in its gap.
-test "a list's last line only says what its runs showed" (need: Mib, gap: Appetite, at_most: Mib) {
+test "a list's last line only says what its runs showed" (need: Mib, gap: Gap, at_most: Mib) {
   small = Plan { room: 20 * mib, step: mib, repeats: 2 }
   var log = List<Tried>()
   policy = policy_of(at_most: at_most * mib)
   assessment = assignment.assess(small, policy, [:accept], 1, (_, input, limit) => {
-    passed = limit >= need * mib and not gap.need <= limit / mib < gap.need + gap.spread
+    passed = limit >= need * mib and not gap.has(limit)
     log.push(Tried { input, limit, passed })
     if passed { passing } else { aborting }
   })

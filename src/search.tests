@@ -1,12 +1,7 @@
 import random
+import ./helpers { outcome_of, usual }
 import ./runs { Exit, Memory }
 import ./sizes { mib }
-
-const usual = Plan { room: 4096 * mib, step: 64 << 10, repeats: 5 }
-
-fn outcome_of(passes: Bool) -> Outcome {
-  Outcome { exit: if passes { :exited(0) } else { :killed(6) }, is_answer_right: passes }
-}
 
 // Measures a solution that passes whenever `passes` says so, given the input and the limit.
 fn measure_fake(plan: Plan, inputs: Size, passes: fn(Int, Int) -> Bool) -> Findings {
