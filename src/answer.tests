@@ -11,7 +11,7 @@ test "blanks at the ends of lines and of the output don't count" {
   expect accepts("", each("", "\n"))
 }
 
-test "anything else does" {
+test "any difference but blanks at the ends makes an answer wrong" {
   expect not accepts("1 2\n3\n", each("", "1 2\n", "1 2\n34\n", "1 2\n3\n4\n", "1 2\n3\0"))
   expect not accepts("1 2\n3\n", each("1  2\n3\n", "1\t2\n3\n", " 1 2\n3\n", "1 2\n\n3\n", "1 2 3"))
   expect not accepts("", "0")
@@ -35,7 +35,7 @@ fn texts_up_to(size: Int) -> List<Text> {
   texts
 }
 
-test "agrees with the slow way on every pair of short texts" {
+test "the checker agrees with the slow way on every pair of short texts" {
   texts = texts_up_to(4)
   for expected in texts {
     for output in texts {
@@ -52,7 +52,7 @@ table Piece | text: Str {
   newline   | "\n"
 }
 
-test "agrees with it on a nearly right output that arrives in pieces" (
+test "the checker agrees with the slow way on a nearly right output that arrives in pieces" (
   pieces: List<Piece>,
   position: u8,
   inserted: Piece,

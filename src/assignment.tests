@@ -50,7 +50,7 @@ expect ruling_for(20 * mib, 25, 25 * mib - 4096) == :above_room(25 * mib)
 expect ruling_for(200 * mib, Int.max_value(), usual.room)
   == :above_room((2 * i128(Int.max_value()) + 200) * mib)
 
-test "the others are still measured after a broken one, and only an accepted one costs the limit" {
+test "a broken solution only costs the limit if it's accepted, and the others are still measured" {
   role = each(Role.all)
   assessment =
     assess_fakes([role, :accept], 2, (solution, _, limit) => { solution == 1 and limit >= 8 * mib })
@@ -134,7 +134,7 @@ test "a rejected solution that passes at the limit isn't stopped, whatever its f
   expect assessment.standings[1].stopped_by is none and not assessment.is_success()
 }
 
-test "nor is one that goes on to fail with plenty of room" {
+test "a rejected solution that goes on to fail with plenty of room isn't stopped" {
   var has_worn_out = false
   assessment = assess_fakes([:accept, :reject], 1, (solution, _, limit) => {
     if solution == 0 { return limit >= 20 * mib }
@@ -173,7 +173,7 @@ test "a limit that rises above the room is withdrawn, and stops nobody" {
   expect assessment.ruling == :above_room(33 * mib) and assessment.standings[0].stopped_by is none
 }
 
-test "a rejected solution's figure rises too, and the limit stays" {
+test "a rejected solution's failure at the limit raises its figure, and not the limit" {
   assessment = assess_fakes([:accept, :reject], 1, (solution, _, limit) => {
     if solution == 0 { limit >= 20 * mib } else { passes_between_gaps(limit) }
   })
@@ -235,7 +235,7 @@ test "a missing figure is the reason, even if another solution failed at --at-mo
   expect assessment.ruling == :no_figure
 }
 
-test "a limit that rises is cut too, unless the failure was at --at-most" {
+test "a limit that a failure raises is cut, unless that failure was at --at-most" {
   (at_most, ruling, stopped_by) = each<(Int, Ruling, Int?)>(
     (30 * mib, :limit(30 * mib, is_cut: true), 0),
     (25 * mib, :failed_at_most_or_above, none),

@@ -17,6 +17,11 @@ fn with_solution(script: Script, scene: fn()) {
   })
 }
 
+fn add_case_b(answer: Str = "42\n") {
+  write_file("cases/b.in", "7 6\n")
+  write_file("cases/b.out", answer)
+}
+
 const right = Script { steps: [:stdout("42\n")] }
 
 test "a solution that passes gets a figure, and its own options" {
@@ -54,7 +59,7 @@ test "--verbose prints each run" {
   })
 }
 
-test "one crash makes it flaky" {
+test "one crash makes a solution flaky" {
   with_solution(right, () => {
     Exec.register_once("solve", Script { code: 1 })
     result = run_command("--cases cases solve")
@@ -114,7 +119,7 @@ test "a solution that can't be killed ends the tool, and no other run begins" {
   })
 }
 
-test "so does a sweep that fails" {
+test "a sweep that fails ends the tool, and no other run begins" {
   with_solution(right, () => {
     Exec.adopted.answer_next(:ok([]))  // This look comes before the first run.
     Exec.adopted.answer_next(:failed(:busy))
@@ -149,8 +154,7 @@ test "an input that's damaged at any point is named, if a run still needs it" {
   damage = each(Damage.all)
   runs_begun = each(1..=14)
   with_solution(Script { steps: [:sleep(3ms), :stdout("42\n")] }, () => {
-    write_file("cases/b.in", "7 6\n")
-    write_file("cases/b.out", "42\n")
+    add_case_b()
     briefly = "--cases cases --room 2M --step 1M --repeats 2"
     runs = run_command("{briefly} -v solve").stderr.lines().map(line => copy line)
     expect runs.size == 14
@@ -174,8 +178,7 @@ test "any file of a case that's damaged from the start is named, and nothing is 
   damage = each(Damage.all)
   name = each("a.in", "a.out", "b.in", "b.out")
   with_solution(right, () => {
-    write_file("cases/b.in", "7 6\n")
-    write_file("cases/b.out", "42\n")
+    add_case_b()
     damage_file(system.any_path("/here/cases/{name}"), damage)
     result = run_command("--cases cases --step 1G solve")
     if damage is :removed and name.ends_with(".in") {
@@ -205,8 +208,7 @@ test "an input that would be skipped is named, with what to do, and nothing is r
 
 test "an answer that begins with a byte order mark is named, and nothing is run" {
   with_solution(right, () => {
-    write_file("cases/b.in", "7 6\n")
-    write_file("cases/b.out", "\u{feff}42\n")
+    add_case_b(answer: "\u{feff}42\n")
     expect run_command("--cases cases solve") == CommandResult {
       exit_code: 2,
       stderr: "memlimit: \"b.out\" begins with a byte order mark: save it without one\n",
@@ -315,7 +317,7 @@ test "a mistake in a list or its options is found before any run" {
   })
 }
 
-test "so is a --room above the shell's own hard limit" {
+test "with a list, a --room above the shell's own hard limit is refused before any run" {
   with_solution(right, () => {
     write_file("list", "accept ann solve")
     Process.resource_limit.answer_next(:ok(2 * mib, 2 * mib))

@@ -23,7 +23,7 @@ fn report_on(big: fn(Int) -> Outcome) -> Text {
   render(findings, usual, ["small.in", "big.in"])
 }
 
-test "a sharp boundary" {
+test "a sharp boundary's report has the figure, the runs around it and a row for each input" {
   expect report_on(limit => if limit >= 20 * mib { passing } else { aborting }) == """
     Smallest limit:   20.0 MiB (ulimit -v 20480)
     Hungriest input:  big.in
@@ -49,7 +49,7 @@ test "the limit isn't rounded down to one where it fails" {
 type Pages = Int where 1 <= it <= 4096
 type Doublings = Int where 0 <= it <= 28
 
-test "either figure for the limit is enough, and wastes little" (pages: Pages, scale: Doublings) {
+test "the limit as it's shown is enough, and wastes little" (pages: Pages, scale: Doublings) {
   need = (pages * 4096) << scale
   exact = Plan { room: 1 << 53, step: 4096, repeats: 2 }
   findings = search.measure(exact, 1, (_, limit) => if limit >= need { passing } else { aborting })
@@ -66,7 +66,7 @@ test "inputs that need the same are called a tie" {
   expect report.contains("Hungriest input:  small.in (tied with 1 other)\n")
 }
 
-test "a fuzzy boundary" {
+test "a fuzzy boundary's report has its width, and the runs at both edges" {
   var seen = Map<Int, Int>()
   report = report_on(limit => {
     seen.increment(limit)
@@ -97,7 +97,7 @@ test "a broken solution's report says how it failed, and has no figure" {
     """
 }
 
-test "nor has a flaky one's" {
+test "a flaky solution's report has no figure" {
   unlucky = each(4096 * mib, 1024 * mib)
   var has_failed = false
   report = report_on(limit => {

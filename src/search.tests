@@ -93,7 +93,7 @@ test "a solution that fails with plenty of room is broken, and is never limited"
   expect findings.histories.all(history => history.runs.all(run => run.limit == usual.room))
 }
 
-test "one failure with plenty of room makes it flaky, however late it comes" {
+test "one failure with plenty of room makes a solution flaky, however late it comes" {
   roomy_runs = measure_needs(usual, [9 * mib]).histories[0].runs_at(usual.room)
   unlucky = each(0..roomy_runs)
   var seen = 0

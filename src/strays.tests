@@ -20,11 +20,11 @@ test "a process that's slow to die is waited for" {
   expect Exec.adopted.calls.last()?.result == :ok([])
 }
 
-test "one that's still alive after 30 seconds is an error" {
+test "a process that's still alive after 30 seconds is an error" {
   expect sweep_stubborn(30.001s) fails error.Error { .. }
 }
 
-test "a look that fails isn't taken for an empty one" {
+test "a look for processes that fails isn't taken for an empty one" {
   sweeper = Sweeper()
   if each(true, false) {
     Exec.adopted.answer_next(:failed(:busy))
