@@ -1,7 +1,17 @@
 # Helpers for the scripts in this folder. Each runs in an empty folder, with the tool in $PROGRAM.
 
+top=$PWD
+title=
+
+# Begins a check in an empty folder of its own, so that it can't lean on an earlier one's files.
+# Its title is printed if it fails.
+check() {
+  title=$1
+  cd "$(mktemp -d "$top/check.XXXXXX")"
+}
+
 fail() {
-  echo "$*"
+  echo "${title:+$title: }$*"
   cat out err
   exit 1
 }
@@ -23,6 +33,19 @@ expect_no_stray_lines() {
   else
     [ ! -s err ] || fail "expected nothing on standard error"
   fi
+}
+
+# expect_refusal PATTERN ARGUMENT...
+# The tool has to exit with 2, print no report, and give one line of errors that matches. There's a
+# time limit because a bad file, such as a pipe that nobody writes to, could make it hang.
+expect_refusal() {
+  pattern=$1
+  shift
+  code=0
+  timeout 60 "$PROGRAM" --cases cases "$@" > out 2> err || code=$?
+  [ $code = 2 ] && [ ! -s out ] || fail "$*: expected exit code 2 and no report, but got $code"
+  expect_no_stray_lines 2
+  grep -q -- "$pattern" err || fail "$*: expected the error to match '$pattern'"
 }
 
 expect_text() {

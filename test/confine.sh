@@ -1,5 +1,5 @@
 #!/bin/bash
-# The solution writes no core files and can't gain privileges, and a pipe isn't taken for an input.
+# The solution writes no core files and can't gain privileges, but keeps the teacher's variables.
 set -eu
 here=$(dirname "$0")
 . "$here/common.sh"
@@ -23,13 +23,3 @@ expect_exit 0 "${briefly[@]}" sh -c 'sed -n "s/^NoNewPrivs:\s*//p" /proc/self/st
 # Confining it doesn't cost it the teacher's variables, which it may need to find its libraries.
 add_case a '' course
 PYTHONPATH=course expect_exit 0 "${briefly[@]}" sh -c 'echo "$PYTHONPATH"'
-
-# Nobody writes to this pipe, so even opening it would hang.
-mkfifo cases/b.in
-echo 1 > cases/b.out
-for input in pipe /dev/null nowhere; do
-  [ $input = pipe ] || ln -sf $input cases/b.in
-  expect_exit 2 touch ran
-  grep -q "b.in\" isn't a regular file" err || fail "$input: expected a refusal"
-  [ ! -e ran ] || fail "$input: the solution was run"
-done

@@ -167,16 +167,20 @@ cp need.sh $'caf\xe9.sh'
 expect_exit 0 --repeats 2 --solutions <(printf 'accept ann sh caf\xe9.sh 20480\n')
 expect_text '^Limit to set: 25 MiB'
 
-# expect_refusal MESSAGE MORE_LINES
-expect_refusal() {
-  printf "accept ann sh need.sh 20480\n$2\n" > list
-  expect_exit 2 --repeats 2 --solutions list
-  [ ! -s out ] && grep -q "$1" err || fail "expected '$1', and no report"
+write_list() {
+  printf '%s\n' "$@" > list
 }
 
-expect_refusal 'line 4' '\n# Again\nreject ann sh need.sh 40960'
-expect_refusal "can't run" 'reject hog ./need.sh'
-expect_refusal "can't run" 'reject hog sh need.sh 1\0'
+write_list 'accept ann sh need.sh 20480' '' '# Again' 'reject ann sh need.sh 40960'
+expect_refusal 'line 4' --repeats 2 --solutions list
+
+write_list 'accept ann sh need.sh 20480' 'reject hog ./need.sh'
+expect_refusal "can't run" --repeats 2 --solutions list
+
+printf 'accept ann sh need.sh 20480\nreject hog sh need.sh 1\0\n' > list
+expect_refusal "can't run" --repeats 2 --solutions list
 
 # This one takes away the input when the limit is tried, once every figure is known.
-expect_refusal 'a.in' "reject hog sh -c '[ \$(ulimit -v) != 25600 ] || rm cases/a.in; sh need.sh 90000'"
+write_list 'accept ann sh need.sh 20480' \
+  "reject hog sh -c '[ \$(ulimit -v) != 25600 ] || rm cases/a.in; sh need.sh 90000'"
+expect_refusal 'a.in' --repeats 2 --solutions list
