@@ -11,30 +11,34 @@ expect_report() {
   diff expected out || fail "the report isn't as expected"
 }
 
-# It needs its argument times its input, in KiB.
+# write_list LINE...
+write_list() {
+  printf '%s\n' "$@" > list
+}
+
+# need.sh KIB prints its input, which is a number, and needs that many times KIB.
 cat > need.sh <<'END'
 read n
 [ $(ulimit -v) -ge $((n * $1)) ] || exit 3
 echo $n
 END
 
-# It needs 20 MiB, but fails from 24.5 MiB up to 26.
+# gap.sh LOW HIGH prints its input. It needs 20 MiB, but also fails from LOW up to HIGH, in KiB.
 cat > gap.sh <<'END'
 read n
 v=$(ulimit -v)
 [ $v -ge 20480 ] || exit 3
-[ $v -lt 25088 ] || [ $v -ge 26624 ] || exit 3
+[ $v -lt $1 ] || [ $v -ge $2 ] || exit 3
 echo $n
 END
 
+check "a list may have comments, blank lines, CRs, tabs and quotes, and no last line break"
 add_case a 1 1
 add_case b 2 2
 mkdir 'old work'
-cp need.sh 'old work'
-
-printf '%s\n' '# Week 3' $'accept bob sh need.sh 4096\r' '' \
-  'reject hog sh "old work/need.sh" 20480' > list
-printf "  accept\t'Ann Lee' sh need.sh 10240" >> list
+cp ../need.sh 'old work'
+write_list '# Week 3' $'accept bob sh ../need.sh 4096\r' '' 'reject hog sh "old work/need.sh" 20480'
+printf "  accept\t'Ann Lee' sh ../need.sh 10240" >> list
 expect_report 0 <<END
 bob: accepted, needs 8.0 MiB
 hog: rejected, needs 40.0 MiB, stopped by b.in
@@ -42,7 +46,13 @@ Ann Lee: accepted, needs 20.0 MiB
 Limit to set: 25 MiB (ulimit -v 25600)
 END
 
-printf '%s sh need.sh %s\n' 'accept ann' 10272 'reject lean' 11776 'reject hog' 30720 > list
+check "the limit is rounded up, and a rejected solution that needs just that isn't stopped"
+add_case a 1 1
+add_case b 2 2
+write_list \
+  'accept ann sh ../need.sh 10272' \
+  'reject lean sh ../need.sh 11776' \
+  'reject hog sh ../need.sh 30720'
 expect_report 1 --margin 10 <<END
 ann: accepted, needs 20.1 MiB
 lean: rejected, needs 23.0 MiB, not stopped
@@ -50,8 +60,13 @@ hog: rejected, needs 60.0 MiB, stopped by a.in
 Limit to set: 23 MiB (ulimit -v 23552)
 END
 
-printf '%s\n' "accept ann sh -c 'echo 1'" 'accept bob sh need.sh 4096' \
-  'reject hog sh need.sh 20480' > list
+check "a broken accepted solution costs the limit, and the others are still measured"
+add_case a 1 1
+add_case b 2 2
+write_list \
+  "accept ann sh -c 'echo 1'" \
+  'accept bob sh ../need.sh 4096' \
+  'reject hog sh ../need.sh 20480'
 expect_report 1 <<END
 ann: accepted, no figure
   Broken: b.in fails with plenty of room, so there's no memory figure.
@@ -62,7 +77,10 @@ hog: rejected, needs 40.0 MiB
 No limit: an accepted solution has no figure.
 END
 
-printf '%s sh need.sh %s\n' 'accept ann' 10240 'reject hog' 20480 > list
+check "--at-most cuts the margin"
+add_case a 1 1
+add_case b 2 2
+write_list 'accept ann sh ../need.sh 10240' 'reject hog sh ../need.sh 20480'
 expect_report 0 --at-most 24M <<END
 ann: accepted, needs 20.0 MiB
 hog: rejected, needs 40.0 MiB, stopped by b.in
@@ -70,25 +88,43 @@ The margin was cut to fit --at-most.
 Limit to set: 24 MiB (ulimit -v 24576)
 END
 
+check "an --at-most above the limit changes nothing"
+add_case a 1 1
+add_case b 2 2
+write_list 'accept ann sh ../need.sh 10240' 'reject hog sh ../need.sh 20480'
 expect_report 0 --at-most 1G <<END
 ann: accepted, needs 20.0 MiB
 hog: rejected, needs 40.0 MiB, stopped by b.in
 Limit to set: 25 MiB (ulimit -v 25600)
 END
 
+check "it's the limit after the cut that has to be within --room"
+add_case a 1 1
+add_case b 2 2
+write_list 'accept ann sh ../need.sh 10240' 'reject hog sh ../need.sh 20480'
 expect_report 1 --room 64M --margin 400 --at-most 80M <<END
 ann: accepted, needs 20.0 MiB
 hog: rejected, needs 40.0 MiB
 No limit: 80 MiB would be above --room.
 END
 
+check "there's no limit if an accepted solution failed at --at-most or above"
+add_case a 1 1
+add_case b 2 2
+write_list 'accept ann sh ../need.sh 10240' 'reject hog sh ../need.sh 20480'
 expect_report 1 --at-most 19M <<END
 ann: accepted, needs 20.0 MiB
 hog: rejected, needs 40.0 MiB
 No limit: an accepted solution failed at --at-most or above.
 END
 
-echo 'reject lean sh need.sh 11264' >> list
+check "a cut can bring the limit within --room"
+add_case a 1 1
+add_case b 2 2
+write_list \
+  'accept ann sh ../need.sh 10240' \
+  'reject hog sh ../need.sh 20480' \
+  'reject lean sh ../need.sh 11264'
 expect_report 1 --room 64M --margin 400 --at-most 32M <<END
 ann: accepted, needs 20.0 MiB
 hog: rejected, needs 40.0 MiB, stopped by b.in
@@ -97,7 +133,13 @@ The margin was cut to fit --at-most.
 Limit to set: 32 MiB (ulimit -v 32768)
 END
 
-printf '%s sh need.sh %s\n' 'reject lean' 11264 'accept ann' 10240 'reject big' 23552 > list
+check "it's the limit after the cut that stops a solution"
+add_case a 1 1
+add_case b 2 2
+write_list \
+  'reject lean sh ../need.sh 11264' \
+  'accept ann sh ../need.sh 10240' \
+  'reject big sh ../need.sh 23552'
 expect_report 0 --at-most 21504K <<END
 lean: rejected, needs 22.0 MiB, stopped by b.in
 ann: accepted, needs 20.0 MiB
@@ -106,6 +148,13 @@ The margin was cut to fit --at-most.
 Limit to set: 21 MiB (ulimit -v 21504)
 END
 
+check "an --at-most of exactly the limit isn't a cut"
+add_case a 1 1
+add_case b 2 2
+write_list \
+  'reject lean sh ../need.sh 11264' \
+  'accept ann sh ../need.sh 10240' \
+  'reject big sh ../need.sh 23552'
 expect_report 1 --at-most 25M <<END
 lean: rejected, needs 22.0 MiB, not stopped
 ann: accepted, needs 20.0 MiB
@@ -113,22 +162,27 @@ big: rejected, needs 46.0 MiB, stopped by b.in
 Limit to set: 25 MiB (ulimit -v 25600)
 END
 
-rm cases/b.*
-printf '%s sh need.sh %s\n' 'accept ann' 1048576 'reject hog' 1048640 > list
+check "with no margin, a rejected solution that needs one step more is stopped"
+add_case a 1 1
+write_list 'accept ann sh ../need.sh 1048576' 'reject hog sh ../need.sh 1048640'
 expect_report 0 --margin 0 <<END
 ann: accepted, needs 1024.0 MiB
 hog: rejected, needs 1024.1 MiB, stopped by a.in
 Limit to set: 1024 MiB (ulimit -v 1048576)
 END
 
-printf '%s\n' 'reject lean sh need.sh 30720' 'accept ann sh gap.sh' > list
+check "a failure at the first limit, of 25 MiB, raises an accepted figure and so the limit"
+add_case a 1 1
+write_list 'reject lean sh ../need.sh 30720' 'accept ann sh ../gap.sh 25088 26624'
 expect_report 1 <<END
 lean: rejected, needs 30.0 MiB, not stopped
 ann: accepted, needs 26.0 MiB
 Limit to set: 33 MiB (ulimit -v 33792)
 END
 
-printf '%s\n' 'accept ann sh need.sh 20480' "reject hog sh -c 'kill -SEGV \$\$'" > list
+check "a broken rejected solution isn't stopped, and doesn't cost the limit"
+add_case a 1 1
+write_list 'accept ann sh ../need.sh 20480' "reject hog sh -c 'kill -SEGV \$\$'"
 expect_report 1 <<END
 ann: accepted, needs 20.0 MiB
 hog: rejected, no figure
@@ -139,48 +193,59 @@ hog: rejected, no figure
 Limit to set: 25 MiB (ulimit -v 25600)
 END
 
-printf '%s sh need.sh %s\n' 'accept ann' 20480 'reject hog' 22528 > list
+check "there's no limit if it would be above --room"
+add_case a 1 1
+write_list 'accept ann sh ../need.sh 20480' 'reject hog sh ../need.sh 22528'
 expect_report 1 --room 24M <<END
 ann: accepted, needs 20.0 MiB
 hog: rejected, needs 22.0 MiB
 No limit: 25 MiB would be above --room.
 END
 
-# It always passes at 24 MiB, but fails from 30 up to 40.
-sed 's/25088/30720/; s/26624/40960/' gap.sh > high_gap.sh
-printf '%s\n' 'accept ann sh high_gap.sh' 'reject hog sh need.sh 51200' > list
+check "failures from 30 MiB up to 40 rule out an --at-most of 24, where it would pass"
+add_case a 1 1
+write_list 'accept ann sh ../gap.sh 30720 40960' 'reject hog sh ../need.sh 51200'
 expect_report 1 --at-most 24M <<END
 ann: accepted, needs 40.0 MiB
 hog: rejected, needs 50.0 MiB
 No limit: an accepted solution failed at --at-most or above.
 END
 
-printf '%s sh need.sh %s\n' 'accept bob' 8192 'accept ann' 20480 > list
+check "any one of the accepted solutions can rule out --at-most"
+add_case a 1 1
+write_list 'accept bob sh ../need.sh 8192' 'accept ann sh ../need.sh 20480'
 expect_report 1 --at-most 19M <<END
 bob: accepted, needs 8.0 MiB
 ann: accepted, needs 20.0 MiB
 No limit: an accepted solution failed at --at-most or above.
 END
 
-# A list may come from a pipe, and name a file in any bytes.
-cp need.sh $'caf\xe9.sh'
+check "a list may come from a pipe, and name a file in any bytes"
+add_case a 1 1
+cp ../need.sh $'caf\xe9.sh'
 expect_exit 0 --repeats 2 --solutions <(printf 'accept ann sh caf\xe9.sh 20480\n')
 expect_text '^Limit to set: 25 MiB'
 
-write_list() {
-  printf '%s\n' "$@" > list
-}
-
-write_list 'accept ann sh need.sh 20480' '' '# Again' 'reject ann sh need.sh 40960'
+check "a repeated name is refused with its line's number"
+add_case a 1 1
+write_list 'accept ann sh ../need.sh 20480' '' '# Again' 'reject ann sh ../need.sh 40960'
 expect_refusal 'line 4' --repeats 2 --solutions list
 
-write_list 'accept ann sh need.sh 20480' 'reject hog ./need.sh'
+check "a command that isn't a program is refused"
+add_case a 1 1
+write_list 'accept ann sh ../need.sh 20480' 'reject hog ../need.sh'
 expect_refusal "can't run" --repeats 2 --solutions list
 
-printf 'accept ann sh need.sh 20480\nreject hog sh need.sh 1\0\n' > list
+check "a command with a NUL byte in an argument is refused"
+add_case a 1 1
+printf 'accept ann sh ../need.sh 20480\nreject hog sh ../need.sh 1\0\n' > list
 expect_refusal "can't run" --repeats 2 --solutions list
 
-# This one takes away the input when the limit is tried, once every figure is known.
-write_list 'accept ann sh need.sh 20480' \
-  "reject hog sh -c '[ \$(ulimit -v) != 25600 ] || rm cases/a.in; sh need.sh 90000'"
+check "an input that's lost while the limit is tried, once every figure is known, is named"
+add_case a 1 1
+cat > remover.sh <<'END'
+[ $(ulimit -v) != 25600 ] || rm cases/a.in
+sh ../need.sh 90000
+END
+write_list 'accept ann sh ../need.sh 20480' 'reject hog sh remover.sh'
 expect_refusal 'a.in' --repeats 2 --solutions list
