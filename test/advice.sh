@@ -3,7 +3,7 @@
 set -eu
 here=$(dirname "$0")
 . "$here/common.sh"
-add_case a hi hi
+cc -O0 -o deep "$here/deep.c"
 
 broken="Broken: a.in fails with plenty of room, so there's no memory figure."
 flaky="Flaky: a.in sometimes fails with plenty of room, so there's no memory figure."
@@ -15,34 +15,39 @@ expect_lines() {
   printf '%s\n' "$@" | diff - out || fail "expected another report"
 }
 
+check "a broken solution that runs out of time is advised of --timeout"
+add_case a hi hi
 expect_exit 1 --repeats 2 --timeout 200ms sh -c 'cat; sleep 3'
 expect_lines "$broken" 'At 4 GiB it failed 2 of 2 runs: ran out of time.' "$more_time" "$more_room"
 
+check "a broken solution that gets a SIGSEGV is advised of the stack limit"
+add_case a hi hi
 expect_exit 1 --repeats 2 sh -c 'kill -SEGV $$'
 expect_lines "$broken" 'At 4 GiB it failed 2 of 2 runs: killed by SIGSEGV.' "$more_stack" "$more_room"
 
+check "a flaky solution that runs out of time is advised of --timeout"
+add_case a hi hi
 expect_exit 1 --repeats 2 --timeout 2s sh -c 'cat; if [ -e seen ]; then sleep 8; fi; touch seen'
 expect_lines "$flaky" 'At 4 GiB it failed 1 of 2 runs: ran out of time.' "$more_time"
 
-# It goes by the failure that's quoted, which is the last.
-rm seen
+check "advice goes by the failure that's quoted, which is the last"
+add_case a hi hi
 expect_exit 1 --repeats 2 sh -c 'if [ -e seen ]; then exit 3; fi; touch seen; kill -SEGV $$'
 expect_lines "$broken" 'At 4 GiB it failed 2 of 2 runs: exit code 3.' "$more_room"
 
-# It needs 20 MiB, but once far more.
-rm seen
+check "a solution that needs 20 MiB, but once far more, is told that memory may be why"
+add_case a hi hi
 expect_exit 1 --repeats 2 sh -c 'v=$(ulimit -v); [ $v -ge 20480 ] || exit 3
   if [ $v -le 1048576 ] && [ ! -e seen ]; then : > seen; exit 3; fi; cat'
 expect_lines "Flaky: a.in sometimes fails with room to spare, so there's no memory figure." \
   'At 1 GiB it failed 1 of 8 runs: exit code 3.' \
   'It never failed with plenty of room. The cause may be a rare bug, or a need for memory that varies.'
 
-# The solution gets this shell's stack limit, so the advice works.
-cc -O0 -o deep "$here/deep.c"
+check "the solution gets this shell's stack limit, so the advice works"
 add_case a 1000000 1000000
 ulimit -S -s 8192
-expect_exit 1 --repeats 2 ./deep
+expect_exit 1 --repeats 2 ../deep
 expect_text "$more_stack"
 ulimit -S -s $((128 * 1024))
-expect_exit 0 --repeats 2 --step 128M ./deep
+expect_exit 0 --repeats 2 --step 128M ../deep
 expect_limit_between $((128 * 1024)) $((128 * 1024))

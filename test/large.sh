@@ -5,13 +5,14 @@ here=$(dirname "$0")
 . "$here/common.sh"
 cc -O1 -o student "$here/student.c"
 
+check "the hungriest of 200 inputs is found"
 for number in $(seq 200); do add_case "$number" 1 1; done
 add_case 150 6 6
-expect_exit 0 ./student
+expect_exit 0 ../student
 expect_limit_between $((6 * 1024)) $((10 * 1024))
 expect_text 'Hungriest input: *150.in$'
 
-rm -r cases
+check "a large input and answer don't count against the limit"
 mkdir cases
 seq 3000000 > numbers
 ln -s ../numbers cases/a.in
