@@ -43,6 +43,19 @@ expect_lines "Flaky: a.in sometimes fails with room to spare, so there's no memo
   'At 1 GiB it failed 1 of 8 runs: exit code 3.' \
   'It never failed with plenty of room. The cause may be a rare bug, or a need for memory that varies.'
 
+check "a smaller --step is advised if it was too large to tell a rare crash from a lack of memory"
+add_case a 1 1
+expect_exit 1 --repeats 2 --step 16M sh -c \
+  'if [ $(ulimit -v) = 16384 ] && [ ! -e seen ]; then : > seen; exit 3; fi; echo 1'
+expect_lines "Flaky: a.in fails now and then, so there's no memory figure." \
+  'At 16 MiB it failed 1 of 8 runs: exit code 3.' \
+  "It wasn't seen to pass with half of that, so memory may be the cause. Try a smaller --step."
+
+check "a failure is quoted with the first and last lines of its errors"
+add_case a 1 1
+expect_exit 1 --repeats 2 sh -c 'echo 1; echo first >&2; echo middle >&2; echo last >&2; exit 5'
+expect_lines "$broken" 'At 4 GiB it failed 2 of 2 runs: exit code 5 ("first ... last").' "$more_room"
+
 check "the solution gets this shell's stack limit, so the advice works"
 add_case a 1000000 1000000
 ulimit -S -s 8192

@@ -220,6 +220,59 @@ ann: accepted, needs 20.0 MiB
 No limit: an accepted solution failed at --at-most or above.
 END
 
+check "a missing figure is the reason for no limit, even if another solution failed at --at-most"
+add_case a 1 1
+write_list 'accept ann sh ../need.sh 20480' "accept bob sh -c 'exit 4'"
+expect_report 1 --at-most 19M <<END
+ann: accepted, needs 20.0 MiB
+bob: accepted, no figure
+  Broken: a.in fails with plenty of room, so there's no memory figure.
+  At 4 GiB it failed 2 of 2 runs: exit code 4.
+  If it may really need more than 4 GiB of address space, raise --room.
+No limit: an accepted solution has no figure.
+END
+
+check "a figure that a coarse --step puts above --at-most falls to it, if the solution passes there"
+add_case a 1 1
+write_list 'accept ann sh ../need.sh 21504'
+expect_report 0 --step 4M --at-most 22M <<END
+ann: accepted, needs 22.0 MiB
+The margin was cut to fit --at-most.
+Limit to set: 22 MiB (ulimit -v 22528)
+END
+
+check "blanks at the ends of an answer's lines don't count, and those inside a line do"
+add_case a '' $'1 2\n3'
+cat > say.sh <<'END'
+[ $(ulimit -v) -ge 20480 ] || exit 3
+printf "$1"
+END
+write_list "accept ann sh say.sh '1 2 \r\n3\t\n\n'" "reject bob sh say.sh '1  2\n3\n'"
+expect_report 1 <<END
+ann: accepted, needs 20.0 MiB
+bob: rejected, no figure
+  Broken: a.in fails with plenty of room, so there's no memory figure.
+  At 4 GiB it failed 2 of 2 runs: wrong answer.
+  If it may really need more than 4 GiB of address space, raise --room.
+Limit to set: 25 MiB (ulimit -v 25600)
+END
+
+check "a process that a run leaves is gone before the next, and doesn't make it fail"
+add_case a 1 1
+cat > leave.sh <<'END'
+[ $(ulimit -v) -ge 20480 ] || exit 3
+if [ -e pid ]; then read p < pid; kill -0 $p 2> /dev/null && exit 4; fi
+sleep 8 &
+echo $! > pid
+echo 1
+END
+write_list 'accept ann sh leave.sh' 'accept bob sh leave.sh'
+expect_report 0 --step 4M <<END
+ann: accepted, needs 20.0 MiB
+bob: accepted, needs 20.0 MiB
+Limit to set: 25 MiB (ulimit -v 25600)
+END
+
 check "a list may come from a pipe, and name a file in any bytes"
 add_case a 1 1
 cp ../need.sh $'caf\xe9.sh'
@@ -230,6 +283,11 @@ check "a repeated name is refused with its line's number"
 add_case a 1 1
 write_list 'accept ann sh ../need.sh 20480' '' '# Again' 'reject ann sh ../need.sh 40960'
 expect_refusal 'line 4' --repeats 2 --solutions list
+
+check "a list whose only accepted solution is commented out is refused"
+add_case a 1 1
+write_list '# accept ann sh ../need.sh 20480' 'reject hog sh ../need.sh 40960'
+expect_refusal 'accepts no solution' --repeats 2 --solutions list
 
 check "a command that isn't a program is refused"
 add_case a 1 1

@@ -21,6 +21,11 @@ for replace in '' 'mkdir cases/a.in' 'mkfifo cases/a.in'; do
   expect_refusal "$(naming a.in)" --repeats 2 sh -c "cat; rm cases/a.in; $replace"
 done
 
+check "an input with no answer is named"
+add_case a 1 1
+echo 2 > cases/b.in
+expect_refusal_before_any_run "$(naming b.in) has no answer"
+
 check "answers are read before the first run, so a later change to one doesn't matter"
 add_case a hi hi
 expect_exit 1 --repeats 2 sh -c 'rm cases/a.out; mkfifo cases/a.out; echo no'
