@@ -2,8 +2,9 @@
 import error
 import exec
 import net
+import ./sizes { kib }
 
-const chunk_bytes = 64 << 10
+const chunk_bytes = 64 * kib
 
 // It's unique, since what a copy read would be missing from this one.
 pub unique type Pipe {

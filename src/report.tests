@@ -2,10 +2,11 @@ import random
 import settings
 import ./helpers { Appetite, Gap, Mib, Tried, policy_of, usual }
 import ./roster { Role }
+import ./sizes { gib }
 
 const memory = Memory { resident: 18 * mib, processes: 1, has_final_peak: true }
 const passing = Outcome { exit: :exited(0), is_answer_right: true, time: 250ms, memory }
-const brief = Outcome { ..passing, memory: Memory { resident: 300 << 10, processes: 1 } }
+const brief = Outcome { ..passing, memory: Memory { resident: 300 * kib, processes: 1 } }
 const aborting = Outcome { exit: :killed(6), is_answer_right: false, errors: "bad_alloc" }
 const more_time = "If it may really need more time, raise --timeout."
 const more_stack = "If it recurses deeply, it may have run out of stack. Raise that with ulimit -s."
@@ -42,7 +43,7 @@ test "a sharp boundary's report has the figure, the runs around it and a row for
 }
 
 test "the limit isn't rounded down to one where it fails" {
-  report = report_on(limit => if limit >= 4544 << 10 { passing } else { aborting })
+  report = report_on(limit => if limit >= 4544 * kib { passing } else { aborting })
   expect report.lines()[0] == "Smallest limit:   4.5 MiB (ulimit -v 4544)"
 }
 
@@ -170,7 +171,7 @@ test "a solution that only fails when it's short of memory is never told of anot
   var refusals = 0
   for seed in 0..100 {
     var rng = random.new(u64(seed))
-    terms = Plan { ..usual, step: (64 << 10) << rng.below(10), repeats: 2 + rng.below(4) }
+    terms = Plan { ..usual, step: (64 * kib) << rng.below(10), repeats: 2 + rng.below(4) }
     (least, spread) = (1 + rng.below(40), 1 + rng.below(1000))
     findings = search.measure(terms, 1, (_, limit) => {
       if limit >= (least + rng.below(spread)) * mib { passing } else { aborting }
@@ -422,7 +423,7 @@ test "a list's last line only says what its runs showed" (need: Mib, gap: Gap, a
 }
 
 test "a solution with no figure gets its own report, indented" {
-  list = [accept("ann", 5 << 20), reject("hog", 40960), reject("bug", 9 << 20)]
+  list = [accept("ann", 5 * gib / kib), reject("hog", 40960), reject("bug", 9 * gib / kib)]
   expect report_on_list(list) == """
     ann: accepted, no figure
       Broken: b.in fails with plenty of room, so there's no memory figure.
