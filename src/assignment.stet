@@ -274,9 +274,7 @@ fn accepted_figures(standings: [Standing]) -> List<Figure>? {
   claim if result is some(found) { are_accepted_figures(found, standings) }
 
   var figures = List<Figure>()
-  for at, standing in standings {
-    invariant are_accepted_figures(figures, standings[..at])
-
+  for standing in standings {
     if standing.role is :reject { continue }
     :measured(figure) = standing.findings.verdict else return none
     figures.push(figure)
